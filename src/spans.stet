@@ -1,0 +1,48 @@
+// Instants, and the spans of time that they're known to lie in.
+
+// About 18,000 years, which is as far as a Moment reaches. It stands in for "no bound".
+pub const horizon = 1 << 59
+
+// Microseconds since 1970 in UTC. Unlike a Moment's, its arithmetic is never clamped.
+pub type Instant = Int where -horizon <= it <= horizon
+
+// Both ends are included.
+pub data Span { earliest: Instant, latest: Instant } where earliest <= latest
+
+pub const all_time = Span { earliest: -horizon, latest: horizon }
+
+pub spec fn Span.holds(self, instant: Int) -> Bool { @earliest <= instant <= @latest }
+
+// What a stamp may mean. The two spans differ only for a time that the clocks showed twice.
+pub data Readings { first: Span, second: Span }
+  where first.earliest <= second.earliest, first.latest <= second.latest
+
+pub fn Readings.only(span: Span) -> Readings { Readings { first: span, second: span } }
+
+pub spec fn Readings.allow(self, instant: Int) -> Bool {
+  @first.holds(instant) or @second.holds(instant)
+}
+
+// Returns the earliest instant that's allowed and isn't before `bound`.
+pub fn Readings.earliest_from(self, bound: Int) -> Instant? {
+  claim if result is some(found) { @allow(found) and found >= bound }
+  claim every instant: Int {
+    if @allow(instant) and instant >= bound { result is some(found) and found <= instant }
+  }
+
+  if bound <= @first.latest { return max(bound, @first.earliest) }
+  if bound <= @second.latest { return max(bound, @second.earliest) }
+  none
+}
+
+// Returns the latest instant that's allowed and isn't after `bound`.
+pub fn Readings.latest_until(self, bound: Int) -> Instant? {
+  claim if result is some(found) { @allow(found) and found <= bound }
+  claim every instant: Int {
+    if @allow(instant) and instant <= bound { result is some(found) and found >= instant }
+  }
+
+  if bound >= @second.earliest { return min(bound, @second.latest) }
+  if bound >= @first.earliest { return min(bound, @first.latest) }
+  none
+}
