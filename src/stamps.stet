@@ -1,0 +1,178 @@
+// Reads the stamp at the start of a line. What instant it means is left to the clocks module.
+import time
+
+pub const second = 1_000_000
+pub const day = 86_400 * second
+
+// A count of microseconds, cut short to a whole `unit`. So 12.5 s is anything up to 12.599999 s.
+pub data Ticks { micros: Int, unit: Int }
+
+// What a wall clock showed. `offset` is how far it was ahead of UTC, in microseconds.
+pub data Wall { year: Int?, month: Int, day: Int, time: Ticks, offset: Int? }
+
+// An impossible stamp has the right shape, but names a time such as February 30.
+pub type Stamp = wall(Wall) | uptime(Ticks) | impossible
+
+pub type Format =
+  | dated       // 2026-10-25 01:30:00
+  | yearless    // Oct 25 01:30:00
+  | kernel      // [   12.345678]
+  | any_number  // 12 or 12.5, as seconds since boot
+
+// Returns the format of the line's stamp. Too many lines begin with a number to guess `any_number`.
+pub fn detect(line: [u8]) -> Format? {
+  [Format.dated, :yearless, :kernel].first_where(format => parse(line, format) is not none)
+}
+
+pub fn parse(line: [u8], format: Format) -> Stamp? {
+  // A power cut often leaves a run of NULs before the next line that's written.
+  var reader = Reader { rest: line }
+  _ = reader.eat(byte_order_mark)
+  while reader.eat([0]) {}
+
+  is_bracketed = reader.eat("[")
+  match format {
+    :dated => reader.dated()
+    :yearless => reader.yearless()
+    :kernel | :any_number => {
+      while is_bracketed and reader.eat(" ") {}
+      stamp = try reader.uptime()
+      is_whole = stamp is :uptime(ticks) and ticks.unit == second
+      if format == :kernel and (is_whole or not is_bracketed or not reader.eat("]")) { return none }
+      stamp
+    }
+  }
+}
+
+// Reads a text that's all one stamp, with a year and an offset.
+pub fn parse_instant(text: [u8]) -> Wall? {
+  var reader = Reader { rest: text }
+  some(:wall(wall)) = reader.dated() else return none
+  if wall.offset is none or not reader.rest.is_empty() { return none }
+  wall
+}
+
+const byte_order_mark: [u8; 3] = [0xef, 0xbb, 0xbf]
+const digit_set = ascii_set("0123456789")
+const any_leap_year = 2000
+
+// Ten thousand years, which is as long as the calendar.
+const max_uptime_seconds = 10_000 * 366 * 86_400
+
+type Reader { rest: [u8] }
+
+fn Reader.eat(edit self, prefix: [u8]) -> Bool {
+  @rest = @rest.strip_prefix(prefix) else return false
+  true
+}
+
+// Like `eat`, but not if a letter or a digit comes next.
+fn Reader.eat_word(edit self, word: [u8]) -> Bool {
+  if @rest.get(word.size) is some(next) and (next.is_letter() or next.is_digit()) { return false }
+  @eat(word)
+}
+
+fn Reader.digits(edit self) -> [u8] {
+  found = @rest[..@rest.skip(0, digit_set)]
+  @rest = @rest[found.size..]
+  found
+}
+
+// Reads a number of exactly `size` digits, and the separator that comes before it.
+fn Reader.field(edit self, separator: [u8], size: Int) -> Int? {
+  if not @eat(separator) { return none }
+  found = @digits()
+  if found.size == size { found.to_int() } else { none }
+}
+
+// Reads any fraction of a second, after one of `points`. Digits after the sixth are dropped.
+fn Reader.fraction(edit self, seconds: Int, points: [u8]) -> Ticks {
+  var ticks = Ticks { micros: seconds * second, unit: second }
+  if not (@rest is [point, '0'..='9', ..] and points.has(point)) { return ticks }
+
+  @rest = @rest[1..]
+  for digit in @digits().first_items(6) {
+    ticks.unit /= 10
+    ticks.micros += Int(digit - '0') * ticks.unit
+  }
+
+  ticks
+}
+
+fn Reader.uptime(edit self) -> Stamp? {
+  found = @digits()
+  if found.is_empty() { return none }
+  if found.to_int() is some(seconds) and seconds <= max_uptime_seconds {
+    return :uptime(@fraction(seconds, "."))
+  }
+
+  _ = @fraction(0, ".")
+  :impossible
+}
+
+fn Reader.dated(edit self) -> Stamp? {
+  year = try @field("", 4)
+  separator = if @rest.starts_with("/") { "/" } else { "-" }
+  month = try @field(separator, 2)
+  day_of_month = try @field(separator, 2)
+  if not (@eat("T") or @eat(" ")) { return none }
+  @time_on(year, month, day_of_month)
+}
+
+fn Reader.yearless(edit self) -> Stamp? {
+  month = 1 + (try time.month_names.find_where(name => @rest.starts_with(name[..3])))
+  @rest = @rest[3..]
+  if not (@eat("  ") or @eat(" ")) { return none }
+  day_of_month = @digits()
+  if day_of_month.size > 2 or not @eat(" ") { return none }
+  @time_on(none, month, try day_of_month.to_int())
+}
+
+// Reads the time of day and any offset that follow a date.
+fn Reader.time_on(edit self, year: Int?, month: Int, day_of_month: Int) -> Stamp? {
+  hour = try @field("", 2)
+  minute = try @field(":", 2)
+  seconds = try @field(":", 2)
+  var ticks = @fraction((hour * 60 + minute) * 60 + seconds, ".,")
+  if @rest is [' ', 'A' | 'P', 'M'] | [' ', 'A' | 'P', 'M', ' ' | '\t' | '\r' | ']', ..] {
+    if @rest[1] == 'A' and hour == 12 { ticks.micros -= day / 2 }
+    if @rest[1] == 'P' and hour < 12 { ticks.micros += day / 2 }
+    @rest = @rest[3..]
+  }
+
+  offset = @offset() catch BadOffset(_) { return :impossible }
+  date = time.Date.of(year else any_leap_year, month, day_of_month)
+  if date is none or hour > 23 or minute > 59 or seconds > 59 { return :impossible }
+  :wall(Wall { year, month, day: day_of_month, time: ticks, offset })
+}
+
+type BadOffset {}
+
+fn Reader.offset(edit self) -> Int? {
+  is_utc = @eat_word("Z") or @eat_word(" UTC") or @eat_word(" GMT")
+  if @rest is ['+' | '-', '0'..='9', ..] { return @signed_offset() else fail BadOffset {} }
+  if is_utc { return 0 }
+
+  // After a space, a number may be the start of the message, so it has to look like a real zone's.
+  if not @eat(" ") { return none }
+  size_before = @rest.size
+  offset = try @signed_offset()
+  has_minutes = size_before - @rest.size >= "+0100".size
+  is_likely = offset.abs() <= 14 * 3600 * second and offset % (900 * second) == 0
+  if has_minutes and is_likely { offset } else { none }
+}
+
+// Reads +01, +0100 or +01:00.
+fn Reader.signed_offset(edit self) -> Int? {
+  sign = if @eat("+") { 1 } else if @eat("-") { -1 } else { return none }
+  found = @digits()
+  (hours, minutes) = match found.size {
+    2 if @rest is [':', '0'..='9', ..] => (try found.to_int(), try @field(":", 2))
+    2 => (try found.to_int(), 0)
+    4 => (try found[..2].to_int(), try found[2..].to_int())
+    else => return none
+  }
+
+  if hours > 23 or minutes > 59 { return none }
+  sign * (hours * 60 + minutes) * 60 * second
+}

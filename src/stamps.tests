@@ -1,0 +1,107 @@
+const half_past_one = Ticks { micros: 5400 * second, unit: second }
+const hour = 3600 * second
+
+fn wall_of(line: Str) -> Wall {
+  some(:wall(wall)) = parse(line, detect(line) else panic("no stamp")) else panic("no wall time")
+  wall
+}
+
+test "dates with a year" {
+  line = each(
+    "2026-10-25 01:30:00 up",
+    "2026/10/25 01:30:00",
+    "[2026-10-25T01:30:00] up",
+    "2026-10-25 01:30:00, up",
+  )
+  expect wall_of(line) == Wall { year: 2026, month: 10, day: 25, time: half_past_one, offset: none }
+}
+
+test "dates without a year" {
+  line = each(
+    "Feb  9 01:30:00 db",
+    "Feb 9 01:30:00",
+    "Feb 09 01:30:00",
+    "\u{0}\u{0}Feb  9 01:30:00",
+    "\u{feff}Feb  9 01:30:00",
+  )
+  expect wall_of(line) == Wall { year: none, month: 2, day: 9, time: half_past_one, offset: none }
+  expect wall_of("Feb 29 01:30:00").day == 29
+}
+
+test "a fraction says how fine the stamp is" {
+  expect wall_of("2026-10-25 00:00:01,25").time == Ticks { micros: 1_250_000, unit: 10_000 }
+  expect wall_of("2026-10-25 00:00:01.123456789Z").time == Ticks { micros: 1_123_456, unit: 1 }
+}
+
+test "twelve-hour clocks" {
+  expect wall_of("Oct 25 12:00:00 AM").time.micros == 0
+  expect wall_of("Oct 25 12:00:00 PM").time.micros == 12 * hour
+  expect wall_of("Oct 25 01:00:00 PM up").time.micros == 13 * hour
+  expect wall_of(
+    each("Oct 25 01:00:00 PMTU", "Oct 25 01:00:00 PM: suspend", "Oct 25 01:00:00 PM-01 up")
+  ).time.micros == hour
+}
+
+test "offsets" {
+  expect wall_of("2026-10-25 01:30:00{each("Z", " UTC up", " GMT", "+00:00")}").offset == 0
+  expect wall_of(
+    "2026-10-25 01:30:00{each("+01", "+01: up", "+0100", ".5+01:00", " +0100 up", " GMT+0100")}"
+  ).offset == hour
+  expect wall_of("2026-10-25 01:30:00-03:30").offset == -7 * hour / 2
+}
+
+test "the start of a message isn't taken for an offset" {
+  expect wall_of(
+    "2026-10-25 01:30:00{each(" -12 C", " -1234 bytes", " UTCD", "-INFO", " - up")}"
+  ).offset is none
+}
+
+test "a stamp of the right shape may name no time" {
+  line = each(
+    "2026-02-29 01:30:00",
+    "2026-10-25 24:00:00",
+    "2016-12-31 23:59:60",
+    "2026-10-25 01:60:00",
+    "2026-10-25 01:30:00+25:00",
+    "2026-10-25 01:30:00 UTC+1",
+  )
+  expect parse(line, :dated) == :impossible
+  expect parse("Feb 30 01:30:00", :yearless) == :impossible
+  expect parse("[99999999999999999999.0]", :kernel) == :impossible
+}
+
+test "seconds since boot" {
+  expect parse("[   12.345678] up", :kernel) == :uptime(Ticks { micros: 12_345_678, unit: 1 })
+  expect parse(each("12 up", "[12] up", "12s", "12,5,up"), :any_number)
+    == :uptime(Ticks { micros: 12 * second, unit: second })
+}
+
+test "lines with no stamp" {
+  expect detect(
+    each(
+      "",
+      "Oct",
+      "  2026-10-25 01:30:00",
+      "2026-10-25",
+      "October 25 01:30:00",
+      "[1234] up",
+      "12.5 up",
+      "[10.0.0.1] up",
+    )
+  ) is none
+}
+
+test "an instant needs a year and an offset, and nothing after them" {
+  expect parse_instant("2026-10-25T01:30:00Z") is not none
+  expect parse_instant(each("2026-10-25T01:30:00", "2026-10-25T01:30:00Z up", "Oct 25 01:30:00Z"))
+    is none
+}
+
+test "a damaged stamp never panics" (position: u8, new_byte: u8?, format: Format) {
+  for sample in ["[2026-10-25 01:30:00.25 PM +01:00]", "Oct  5 01:30:00 UTC", "[  12.5] up"] {
+    var line = copy sample.bytes
+    at = Int(position) % line.size
+    if new_byte is some(byte) { line[at] = byte } else { line.truncate(at) }
+    _ = parse(line, format)
+  }
+}
