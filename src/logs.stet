@@ -1,0 +1,68 @@
+// Divides a file into entries. A line with a stamp begins an entry, and the lines below it that
+// have none belong to it.
+import ./refusals { Refusal }
+import ./stamps { Format, Stamp }
+
+// `start` is the entry's offset in the file, and `line` is its first line, counted from 1. Only
+// the text above a file's first stamp has no stamp.
+pub data Entry { start: Size, line: Size, stamp: Stamp? }
+
+pub type LogFile {
+  pub readonly name: Text,
+  pub readonly entries: List<Entry>,
+  pub readonly line_count: Size,
+  // Lines that begin with a stamp in another format than the file's, and so begin no entry.
+  pub readonly foreign_lines: List<Size>,
+  bytes: List<u8>,
+}
+  claim divides(@entries, @bytes.size)
+
+// The entries leave no byte out, and share none.
+spec fn divides(entries: [Entry], size: Int) -> Bool {
+  (if entries.size == 0 { size == 0 } else { entries[0].start == 0 })
+    and (every entry in entries { entry.start < size })
+    and every at in 1..entries.size { entries[at - 1].start < entries[at].start }
+}
+
+// Unless a format is given, the file's first stamp decides it.
+pub fn parse(name: Str, take bytes: List<u8>, given_format: Format? = none) -> LogFile {
+  var entries = List<Entry>(), foreign_lines = List<Size>()
+  var format = given_format, start: Size = 0, line_count: Size = 0
+  while start < bytes.size {
+    invariant start <= bytes.size and divides(entries, start)
+
+    line = bytes[start..][..bytes[start..].find_or_end('\n')]
+    line_count += 1
+    if format is none { format = stamps.detect(line) }
+    stamp = if format is some(known) { stamps.parse(line, known) } else { none }
+    if stamp is not none and entries.size == 1 and bytes[..start].trim().is_empty() {
+      entries[0].stamp = stamp  // Blank lines at the top aren't an entry of their own.
+    } else if stamp is not none or entries.is_empty() {
+      entries.push(Entry { start, line: line_count, stamp })
+    } else if stamps.detect(line) is not none {
+      foreign_lines.push(line_count)
+    }
+
+    start = min(start + line.size + 1, bytes.size)  // The last line may have no line break.
+  }
+
+  if entries is [only] and only.stamp is none {
+    if bytes.trim().is_empty() {
+      return LogFile { name, entries: [], line_count: 0, foreign_lines, bytes: [] }
+    }
+
+    fail Refusal.unusable("{name}: no line begins with a stamp in a known format")
+  }
+
+  LogFile { name, entries, line_count, foreign_lines, bytes }
+}
+
+// Returns an entry's lines, without their line breaks.
+pub fn LogFile.lines_of(self, entry: Size) -> List<[u8]> {
+  end = @entries.get(entry + 1)?.start else @bytes.size
+  text = @bytes[@entries[entry].start..end]
+  (text.strip_suffix("\n") else text).split('\n').map(line => line.strip_suffix("\r") else line)
+}
+
+// Names an entry for the user, as in app.log:12.
+pub fn LogFile.place(self, entry: Size) -> Text { "{@name}:{@entries[entry].line}" }

@@ -1,0 +1,29 @@
+// Returns each entry as its first line's number and its lines, as in "1:a|b".
+fn entries_of(text: Str) -> List<Text> {
+  log = parse("a", text.bytes)
+  List.filled_by(log.entries.size, at => {
+    "{log.entries[at].line}:{log.lines_of(at).map(line => line.utf8_lossy()).join("|")}"
+  })
+}
+
+test "lines with no stamp stay with the entry above" {
+  text = "[1.0] a\n  b\n\nc\n[2.0] d{each("", "\n")}".replace("\n", each("\n", "\r\n"))
+  expect entries_of(text) == ["1:[1.0] a|  b||c", "5:[2.0] d"]
+}
+
+test "text above the first stamp is an entry of its own, unless it's blank" {
+  expect entries_of("  at main\nend\n[1.0] a\n") == ["1:  at main|end", "3:[1.0] a"]
+  expect entries_of("\n[1.0] a\n[2.0] b\n") == ["1:|[1.0] a", "3:[2.0] b"]
+}
+
+test "a stamp in another format is part of a message, and is noted" {
+  text = "Oct 25 01:30:00 dump:\n[1.0] a\n"
+  expect entries_of(text) == ["1:Oct 25 01:30:00 dump:|[1.0] a"]
+  expect parse("a", text.bytes).foreign_lines == [2]
+}
+
+test "a blank file has no entries, and one with no stamps is refused" {
+  expect entries_of(each("", "\n \n")).is_empty()
+  expect entries_of("12 up\n") fails :unusable(_)
+  expect parse("a", "12 up\n13 down\n".bytes, :any_number).entries.size == 2
+}
