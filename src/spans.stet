@@ -1,10 +1,17 @@
 // Instants, and the spans of time that they're known to lie in.
+import time
 
 // About 18,000 years, which is as far as a Moment reaches. It stands in for "no bound".
 pub const horizon = 1 << 59
 
 // Microseconds since 1970 in UTC. Unlike a Moment's, its arithmetic is never clamped.
 pub type Instant = Int where -horizon <= it <= horizon
+
+// Returns none outside the years 0 to 9999, which is where a bound stays if nothing dates it.
+pub fn date_of(instant: Instant) -> time.Date? {
+  ms = instant.floor_div(1000)
+  if time.min_millis <= ms <= time.max_millis { time.date(Moment.from_ms(ms)) } else { none }
+}
 
 // Both ends are included.
 pub data Span { earliest: Instant, latest: Instant } where earliest <= latest

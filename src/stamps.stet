@@ -4,6 +4,9 @@ import time
 pub const second = 1_000_000
 pub const day = 86_400 * second
 
+// The calendar runs for ten thousand years, so no real length of time is longer.
+pub const calendar_seconds = 10_000 * 366 * 86_400
+
 // A count of microseconds, cut short to a whole `unit`. So 12.5 s is anything up to 12.599999 s.
 pub data Ticks { micros: Int, unit: Int }
 
@@ -52,12 +55,16 @@ pub fn parse_instant(text: [u8]) -> Wall? {
   wall
 }
 
+// Reads a text that's all one offset, such as +02:00, and returns its microseconds.
+pub fn parse_offset(text: [u8]) -> Int? {
+  var reader = Reader { rest: text }
+  offset = reader.signed_offset()
+  if reader.rest.is_empty() { offset } else { none }
+}
+
 const byte_order_mark: [u8; 3] = [0xef, 0xbb, 0xbf]
 const digit_set = ascii_set("0123456789")
 const any_leap_year = 2000
-
-// Ten thousand years, which is as long as the calendar.
-const max_uptime_seconds = 10_000 * 366 * 86_400
 
 type Reader { rest: [u8] }
 
@@ -102,7 +109,7 @@ fn Reader.fraction(edit self, seconds: Int, points: [u8]) -> Ticks {
 fn Reader.uptime(edit self) -> Stamp? {
   found = @digits()
   if found.is_empty() { return none }
-  if found.to_int() is some(seconds) and seconds <= max_uptime_seconds {
+  if found.to_int() is some(seconds) and seconds <= calendar_seconds {
     return :uptime(@fraction(seconds, "."))
   }
 

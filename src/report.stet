@@ -1,0 +1,78 @@
+// Writes the merged log. A line's first column is always ours, so no message can fake a bracket.
+import ./evidence { Timing }
+import ./remarks
+import ./sources { Source }
+import ./spans { Instant, Span }
+import ./stamps
+import ./timeline { Row }
+
+const range_width = "2026-10-25 00:30:00.000000 .. 00:30:00.999999".size
+
+pub fn write<E>(sources: [Source], timings: [Timing], add: fn([u8]) fails E) {
+  add("# Each entry's earliest and latest possible time, in UTC. ? means that there's no bound.\n")
+  var place_width = 0
+  for at, source in sources {
+    for remark in remarks.about(source, timings[at]) { add(line("# ", remark)) }
+    if not source.log.entries.is_empty() {
+      place_width = max(place_width, source.log.place(source.log.entries.size - 1).char_count())
+    }
+  }
+
+  rows = timeline.merge(timings.map(timing => timing.ranges))
+  for group in timeline.group(rows) {
+    members = rows[group.start..group.end]
+    if members is [only] {
+      add(entry_text(sources, only, " ", place_width))
+      continue
+    }
+
+    add("[ order uncertain between files: {members.size} entries\n")
+    for row in members { add(entry_text(sources, row, "|", place_width)) }
+    add("]\n")
+  }
+}
+
+fn entry_text(sources: [Source], row: Row, gutter: Str, place_width: Int) -> List<u8> {
+  log = sources[row.log].log
+  lines = log.lines_of(row.entry)
+  range = range_text(row.range).pad_end(range_width)
+  label = "{gutter} {range}  {log.place(row.entry).pad_end(place_width)}  "
+  var text = line(label, lines[0])
+  for rest in lines[1..] { text.append(line(gutter.pad_end(label.char_count()), rest)) }
+  text
+}
+
+// The date is left off the latest time when it's the same as the earliest's.
+fn range_text(range: Span) -> Text {
+  earliest = instant_text(range.earliest)
+  is_one_day = range.earliest.floor_div(stamps.day) == range.latest.floor_div(stamps.day)
+  latest = if is_one_day { time_text(range.latest) } else { instant_text(range.latest) }
+  "{earliest} .. {latest}"
+}
+
+fn instant_text(instant: Instant) -> Text {
+  date = spans.date_of(instant) else return "?"
+  "{date} {time_text(instant)}"
+}
+
+fn time_text(instant: Instant) -> Text {
+  micros = instant.floor_mod(stamps.day)
+  seconds = micros / stamps.second
+  clock =
+    "{(seconds / 3600).zero_pad(2)}:{(seconds / 60 % 60).zero_pad(2)}:{(seconds % 60).zero_pad(2)}"
+  "{clock}.{(micros % stamps.second).zero_pad(6)}"
+}
+
+// Control characters are spelled out, since on a terminal they could overwrite the brackets.
+fn line(label: [u8], message: [u8]) -> List<u8> {
+  var text = concat([label, message])
+  if text.any(is_control) {
+    text =
+      text.flat_map(byte => if is_control(byte) { concat(["\\x{byte.hex(2)}"]) } else { [byte] })
+  }
+
+  text.push('\n')
+  text
+}
+
+fn is_control(byte: u8) -> Bool { (byte < ' ' and byte != '\t') or byte == 0x7f }

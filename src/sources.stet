@@ -1,0 +1,68 @@
+// Joins each log to what the command line says about it.
+import time
+import tzdata
+import zone { Zone }
+import ./logs { LogFile }
+import ./refusals { Refusal }
+import ./stamps
+
+// `slack` is how many microseconds each stamp may be off, either way.
+pub data Source { log: LogFile, zone: Zone? = none, slack: Int = 0 }
+
+// Returns the position of the log that `name` means. A folder may be left out if no other log has
+// the same file name.
+pub fn find_log(names: [Text], name: Str) -> Size {
+  if names.find_where(given => given == name) is some(exact) { return exact }
+
+  ending = "/{name}"
+  if names.count(given => given.ends_with(ending)) > 1 {
+    fail Refusal.unusable("several logs are named {name}, so give its folder too")
+  }
+
+  names.find_where(given => given.ends_with(ending))
+    else fail Refusal.unusable("{name} isn't one of the logs")
+}
+
+// Takes each use of an option, as VALUE for all logs or LOG=VALUE for one, and returns each log's
+// value. A log's own value comes before the one for all.
+pub fn values_by_log(option: Str, uses_of_option: [Text], names: [Text]) -> List<Text?> {
+  var values = Map<Size?, Text>()
+  for argument in uses_of_option {
+    (log, value): (Size?, Str) = match argument.cut_last('=') {
+      (name, some(own)) => (find_log(names, name), own)
+      else => (none, argument)
+    }
+
+    if values.get_or_insert(log, value) != value {
+      fail Refusal.unusable("{option} {argument} disagrees with an earlier {option}")
+    }
+  }
+
+  List.filled_by(names.size, log => values.get(log) else values.get(none))
+}
+
+pub fn parse_zone(text: Str) -> Zone {
+  if tzdata.load(text) is some(named) { return named }
+
+  // POSIX counts hours west, so it would take UTC+2 for the opposite of what people mean by it.
+  if text.upper_ascii().bytes is ['U', 'T', 'C', '+' | '-', ..] | ['G', 'M', 'T', '+' | '-', ..] {
+    fail Refusal.unusable("{text} can be read two ways, so write an offset such as +02:00")
+  }
+
+  if stamps.parse_offset(text) is some(offset) {
+    return Zone.from_changes(zone.Offset { seconds: offset / stamps.second, name: text }, [])
+  }
+
+  zone.parse_posix(text) else fail Refusal.unusable(
+    "{text} isn't a zone's name, an offset such as +02:00 or a POSIX TZ rule"
+  )
+}
+
+// Reads a length of time such as 2s, and returns its microseconds.
+pub fn parse_tolerance(text: Str) -> Int {
+  if time.parse_duration(text) is some(length) and 0s <= length <= stamps.calendar_seconds * 1s {
+    return length.micros()
+  }
+
+  fail Refusal.unusable("{text} isn't a length of time such as 250ms, 2s or 5m")
+}
