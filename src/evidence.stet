@@ -1,5 +1,8 @@
-// Puts the stamps and the order of lines to the solver, and returns each entry's range.
+// Puts the stamps, the order of lines and the matches to the solver, and returns each entry's
+// range.
 import ./clocks
+import ./matches { Event, Match }
+import ./refusals { Refusal }
 import ./solver { Link }
 import ./sources { Source }
 import ./spans { Readings, Span }
@@ -7,15 +10,46 @@ import ./spans { Readings, Span }
 // What's known of one log. Both lists have an item for each entry.
 pub data Timing { readings: List<Readings>, ranges: List<Span> }
 
-pub fn weigh(sources: [Source]) -> List<Timing> {
+pub fn weigh(sources: [Source], known: [Match]) -> List<Timing> {
+  if try_weigh(sources, known) is some(timings) { return timings }
+
+  culprits = find_conflict(known, some_of => try_weigh(sources, some_of) is none)
+  quoted = culprits.map(culprit => culprit.text).join(" and ")
+  fail Refusal.contradiction(
+    "the logs' stamps and line order rule out {quoted}"
+      + (if culprits.size > 1 { " together" } else { "" })
+      + ". Check the zones, or allow for error with --near or --slack"
+  )
+}
+
+fn try_weigh(sources: [Source], known: [Match]) -> List<Timing>? {
   var graph = Graph {}
   for source in sources { graph.add_log(clocks.read_log(source)) }
+  for pair in known { graph.add_match(pair) }
 
-  ranges = solver.solve(graph.events, graph.links) else panic("each log's order was checked")
+  ranges = try solver.solve(graph.events, graph.links)
   graph.logs.map(((start, end)) => Timing {
     readings: graph.events[start..end],
     ranges: ranges[start..end],
   })
+}
+
+// Returns some matches that conflict, and that wouldn't if any one of them were left out. Each
+// round searches for the match that tips the rest over, so it takes few runs of the solver.
+fn find_conflict<E>(known: [Match], conflicts: fn([Match]) -> Bool fails E) -> List<Match> {
+  var culprits = List<Match>(), suspects = known.size
+  while not conflicts(culprits) {
+    var harmless = 0
+    while suspects - harmless > 1 {
+      middle = (harmless + suspects) / 2
+      if conflicts(known[..middle] + copy culprits) { suspects = middle } else { harmless = middle }
+    }
+
+    suspects -= 1
+    culprits.insert(0, known[suspects])
+  }
+
+  culprits
 }
 
 // `logs` says where each log's entries start and end among the events.
@@ -26,4 +60,28 @@ fn Graph.add_log(edit self, readings: [Readings]) {
   @events.extend(readings)
   @logs.push((start, @events.size))
   for event in start + 1..@events.size { @links.push(Link { from: event - 1, to: event, gap: 0 }) }
+}
+
+fn Graph.add_match(edit self, pair: Match) {
+  one = @event_for(pair.one)
+  other = @event_for(pair.other)
+  @keep_apart(one, other, -pair.within, pair.within)
+}
+
+fn Graph.event_for(edit self, event: Event) -> Size {
+  match event {
+    :entry(log, entry) => @logs[log].0 + entry
+    :time(readings) => @add_event(readings)
+  }
+}
+
+fn Graph.add_event(edit self, readings: Readings) -> Size {
+  @events.push(readings)
+  @events.size - 1
+}
+
+// Says that `to` came between `least` and `most` microseconds after `from`.
+fn Graph.keep_apart(edit self, from: Size, to: Size, least: Int, most: Int) {
+  @links.push(Link { from: to, to: from, gap: -most })
+  @links.push(Link { from, to, gap: least })
 }

@@ -66,3 +66,9 @@ pub fn LogFile.lines_of(self, entry: Size) -> List<[u8]> {
 
 // Names an entry for the user, as in app.log:12.
 pub fn LogFile.place(self, entry: Size) -> Text { "{@name}:{@entries[entry].line}" }
+
+// Returns the entry that a line is part of.
+pub fn LogFile.entry_at(self, line: Int) -> Size {
+  if not (1 <= line <= @line_count) { fail Refusal.unusable("{@name} has no line {line}") }
+  @entries.partition_point(entry => entry.line <= line) - 1
+}

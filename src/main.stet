@@ -4,19 +4,27 @@ import io
 import system
 import ./evidence
 import ./logs
+import ./matches
 import ./refusals { Refusal }
 import ./report
 import ./sources { Source }
 
 // Merges logs into one timeline in UTC, and brackets the entries whose order can't be known.
+// An EVENT is LOG:LINE, or a time such as 2026-10-25T01:30:00Z.
 data Options {
   files: List<cli.File>,
-  zones: List<Text>,   // the zone of local times: Europe/London, +02:00 or a POSIX TZ rule
+  zones: List<Text>,  // the zone of local times: Europe/London, +02:00 or a POSIX TZ rule
   slacks: List<Text>,  // how far each stamp may be off, such as 2s
+  same: List<(Text, Text)>,  // two records of one instant
+  near: List<(Text, Text, Text)>,  // two events that were at most LENGTH apart
 } where files.size > 0, "name at least one log"
 
 Options is cli.Cli {
-  files as "LOG", zones as "--zone [LOG=]ZONE", slacks as "--slack [LOG=]LENGTH"
+  files as "LOG",
+  zones as "--zone [LOG=]ZONE",
+  slacks as "--slack [LOG=]LENGTH",
+  same as "--match EVENT EVENT",
+  near as "--near EVENT EVENT LENGTH"
 }
 
 fn read_sources(options: Options) -> List<Source> {
@@ -46,7 +54,9 @@ fn report_error(exit_code: u8, message: Str) -> u8 {
 
 fn run(options: Options) -> u8 {
   given = read_sources(options) catch io.Error(e) { fail Refusal.unusable("{e}") }
-  timings = evidence.weigh(given)
+  same = options.same.map(((one, other)) => matches.parse(given, one, other))
+  near = options.near.map(((one, other, length)) => matches.parse(given, one, other, length))
+  timings = evidence.weigh(given, same + near)
   io.with_stdout(add => report.write(given, timings, add)) catch e {
     return report_error(3, "the output is incomplete: {e}")
   }

@@ -118,3 +118,56 @@ test "mistakes in the logs' names and settings are refused" with scenarios {
 
   expect refused(["2026-07-01 12:00:00"], options) == "2: {message}"
 }
+
+test "a match settles a repeated hour for the entries on one side of it" with scenarios {
+  a = "2026-10-25 01:10:00\n2026-10-25 01:30:00\n  cause\n2026-10-25 01:40:00\n"
+  options = "--zone Europe/London --match {each("a:2 b:1", "b:1 a:3")}"
+  expect merged([a, "2026-10-25T01:30:00.25Z"], options) == """
+    # a:1: the evidence doesn't settle which pass of a repeated hour this is
+      2026-10-25 00:10:00.000000 .. 01:10:00.999999  a:1  2026-10-25 01:10:00
+    [ order uncertain between files: 2 entries
+    | 2026-10-25 01:30:00.250000 .. 01:30:00.259999  a:2  2026-10-25 01:30:00
+    |                                                       cause
+    | 2026-10-25 01:30:00.250000 .. 01:30:00.259999  b:1  2026-10-25T01:30:00.25Z
+    ]
+      2026-10-25 01:40:00.000000 .. 01:40:00.999999  a:4  2026-10-25 01:40:00
+    """
+}
+
+test "a rough time settles a repeated hour only if it rules out the other pass" with scenarios {
+  options = "--zone Europe/London --near a:1 2026-10-25T00:40:00Z"
+  (length, range) = each(
+    ("49m", "00:30:00.000000 .. 00:30:00.999999"),
+    ("50m", "00:30:00.000000 .. 01:30:00.999999"),
+  )
+  expect merged(["2026-10-25 01:30:00"], "{options} {length}").contains(range)
+}
+
+test "a contradiction names just the matches that cause it" with scenarios {
+  (options, culprits) = each(
+    ("--match a:1 b:1 --match a:1 b:2 --match a:2 b:2", "--match a:1 b:2"),
+    (
+      "--match a:1 b:1 --match a:3 b:3 --match b:1 2026-10-25T01:10:00Z --near a:2 2026-10-25T00:20:00Z 1s",
+      "--match a:1 b:1 and --match b:1 2026-10-25T01:10:00Z and --near a:2 2026-10-25T00:20:00Z 1s together",
+    ),
+  )
+
+  log = "2026-10-25 01:10:00\n2026-10-25 01:20:00\n2026-10-25 01:30:00\n"
+  expect refused([log, log], "--zone Europe/London {options}")
+    == "1: the logs' stamps and line order rule out {culprits}. "
+      + "Check the zones, or allow for error with --near or --slack"
+}
+
+test "mistakes in a match are refused" with scenarios {
+  (event, message) = each(
+    ("a:0", "a has no line 0"),
+    ("a:2", "a has no line 2"),
+    ("b:1", "b isn't one of the logs"),
+    (
+      "2026-07-01T12:00:00",
+      "2026-07-01T12:00:00 isn't LOG:LINE or a time such as 2026-10-25T01:30:00Z",
+    ),
+  )
+
+  expect refused(["2026-07-01T12:00:00Z\n"], "--match a:1 {event}") == "2: {message}"
+}

@@ -1,0 +1,38 @@
+// Reads what the user knows about events that happened together.
+import ./clocks
+import ./refusals { Refusal }
+import ./sources { Source }
+import ./spans { Readings }
+import ./stamps
+
+pub type Event = entry(log: Size, entry: Size) | time(Readings)
+
+// Two events at most `within` microseconds apart, in either order. `text` is how the user put it.
+pub data Match { one: Event, other: Event, within: Int, text: Text }
+
+// With no tolerance, the events are one and the same.
+pub fn parse(given: [Source], one: Str, other: Str, tolerance: Str? = none) -> Match {
+  (within, text) = match tolerance {
+    some(length) => (sources.parse_tolerance(length), "--near {one} {other} {length}")
+    none => (0, "--match {one} {other}")
+  }
+
+  Match { one: parse_event(given, one), other: parse_event(given, other), within, text }
+}
+
+fn parse_event(given: [Source], text: Str) -> Event {
+  if stamps.parse_instant(text) is some(wall) and wall.year is some(year) {
+    return :time(clocks.read_wall(wall, year, none, 0) catch _ {
+      panic("an instant needs no zone")
+    })
+  }
+
+  if text.cut_last(':') is (name, some(digits))
+      and digits.to_int() is some(line)
+      and stamps.parse(text, :dated) is none {
+    log = sources.find_log(given.map(source => source.log.name), name)
+    return :entry(log, given[log].log.entry_at(line))
+  }
+
+  fail Refusal.unusable("{text} isn't LOG:LINE or a time such as 2026-10-25T01:30:00Z")
+}
