@@ -4,7 +4,7 @@ import zone { Zone }
 import ./refusals { Refusal }
 import ./sources { Source }
 import ./spans { Readings, Span }
-import ./stamps { Wall }
+import ./stamps { Ticks, Wall }
 
 // Returns the readings of each entry. One that has no full date may have been at any time.
 pub fn read_log(source: Source) -> List<Readings> {
@@ -35,30 +35,30 @@ fn WallProblem.refusal(self, place: Str, year: Int) -> Refusal {
 
 pub fn read_wall(wall: Wall, year: Int, rules: Zone?, slack: Int) -> Readings {
   date = time.Date.of(year, wall.month, wall.day) else fail WallProblem.no_such_date
-  (first, second) = if wall.offset is some(offset) {
-    instant = date.start_of_day().micros() + wall.time.micros - offset
-    (instant, instant)
-  } else {
-    local_instants(rules else fail WallProblem.no_zone, date, wall.time.micros)
+  (first_offset, second_offset) = match wall.offset {
+    some(offset) => (offset, offset)
+    none => offsets_at(rules else fail WallProblem.no_zone, date, wall.time)
   }
 
-  reach = wall.time.unit - 1 + slack
+  (least, most) = wall.time.bounds(slack)
+  first = date.start_of_day().micros() - first_offset
+  second = date.start_of_day().micros() - second_offset
   Readings {
-    first: Span { earliest: first - slack, latest: first + reach },
-    second: Span { earliest: second - slack, latest: second + reach },
+    first: Span { earliest: first + least, latest: first + most },
+    second: Span { earliest: second + least, latest: second + most },
   }
 }
 
-// Returns the first and the last instant at which a zone's clocks showed this date and time.
-fn local_instants(rules: Zone, date: time.Date, micros: Int) -> (Int, Int) {
-  shown = zone.LocalTime { date, time: time.TimeOfDay.from_ms_since_midnight(micros / 1000) }
-  (first, second) = match rules.to_moment(shown) {
+// Returns a zone's offset, in microseconds, when its clocks first and last showed this time.
+fn offsets_at(rules: Zone, date: time.Date, ticks: Ticks) -> (Int, Int) {
+  shown = time.TimeOfDay.from_ms_since_midnight(ticks.micros / 1000)
+  (first, second) = match rules.to_moment(zone.LocalTime { date, time: shown }) {
     :unique(only) => (only, only)
     :ambiguous(earlier, later) => (earlier, later)
     :skipped(_, _) => fail WallProblem.skipped
   }
 
-  (first.micros() + micros % 1000, second.micros() + micros % 1000)
+  ((date.at(shown) - first).micros(), (date.at(shown) - second).micros())
 }
 
 // The solver would find a stamp that runs backward too, but couldn't say where or by how much.

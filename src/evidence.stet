@@ -1,5 +1,6 @@
 // Puts the stamps, the order of lines and the matches to the solver, and returns each entry's
 // range.
+import ./boots
 import ./clocks
 import ./matches { Event, Match }
 import ./refusals { Refusal }
@@ -14,6 +15,12 @@ pub fn weigh(sources: [Source], known: [Match]) -> List<Timing> {
   if try_weigh(sources, known) is some(timings) { return timings }
 
   culprits = find_conflict(known, some_of => try_weigh(sources, some_of) is none)
+
+  // Each log's order has been checked, so alone it can only overrun the horizon.
+  if culprits.is_empty() {
+    fail Refusal.unusable("a log's boots add up to more than 36,000 years")
+  }
+
   quoted = culprits.map(culprit => culprit.text).join(" and ")
   fail Refusal.contradiction(
     "the logs' stamps and line order rule out {quoted}"
@@ -24,7 +31,7 @@ pub fn weigh(sources: [Source], known: [Match]) -> List<Timing> {
 
 fn try_weigh(sources: [Source], known: [Match]) -> List<Timing>? {
   var graph = Graph {}
-  for source in sources { graph.add_log(clocks.read_log(source)) }
+  for source in sources { graph.add_log(source, clocks.read_log(source)) }
   for pair in known { graph.add_match(pair) }
 
   ranges = try solver.solve(graph.events, graph.links)
@@ -55,11 +62,26 @@ fn find_conflict<E>(known: [Match], conflicts: fn([Match]) -> Bool fails E) -> L
 // `logs` says where each log's entries start and end among the events.
 type Graph { events: List<Readings> = [], links: List<Link> = [], logs: List<(Size, Size)> = [] }
 
-fn Graph.add_log(edit self, readings: [Readings]) {
+fn Graph.add_log(edit self, source: Source, readings: [Readings]) {
   start = @events.size
   @events.extend(readings)
   @logs.push((start, @events.size))
-  for event in start + 1..@events.size { @links.push(Link { from: event - 1, to: event, gap: 0 }) }
+
+  // Each boot is an event at an unknown time, which its entries are measured from.
+  boot_starts = boots.find(source)
+  var boot = start
+  for at, entry in source.log.entries {
+    event = start + at
+    if at > 0 { @keep_order(event - 1, event) }
+    if boot_starts.has(at) { boot = @add_event(Readings.only(spans.all_time)) }
+
+    // A count that falls may only be jitter, so only a declared boot has to follow the line above.
+    if at > 0 and source.reboots.has(at) { @keep_order(event - 1, boot) }
+    if entry.stamp is some(:uptime(ticks)) {
+      (least, most) = ticks.bounds(source.slack)
+      @keep_apart(boot, event, least, most)
+    }
+  }
 }
 
 fn Graph.add_match(edit self, pair: Match) {
@@ -79,6 +101,8 @@ fn Graph.add_event(edit self, readings: Readings) -> Size {
   @events.push(readings)
   @events.size - 1
 }
+
+fn Graph.keep_order(edit self, from: Size, to: Size) { @links.push(Link { from, to, gap: 0 }) }
 
 // Says that `to` came between `least` and `most` microseconds after `from`.
 fn Graph.keep_apart(edit self, from: Size, to: Size, least: Int, most: Int) {

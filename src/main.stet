@@ -8,6 +8,7 @@ import ./matches
 import ./refusals { Refusal }
 import ./report
 import ./sources { Source }
+import ./stamps { Format }
 
 // Merges logs into one timeline in UTC, and brackets the entries whose order can't be known.
 // An EVENT is LOG:LINE, or a time such as 2026-10-25T01:30:00Z.
@@ -17,6 +18,8 @@ data Options {
   slacks: List<Text>,  // how far each stamp may be off, such as 2s
   same: List<(Text, Text)>,  // two records of one instant
   near: List<(Text, Text, Text)>,  // two events that were at most LENGTH apart
+  uptime_logs: List<Text>,  // this log's lines begin with a bare count of seconds since boot
+  reboots: List<Text>,  // this entry is the first after a reboot
 } where files.size > 0, "name at least one log"
 
 Options is cli.Cli {
@@ -24,13 +27,16 @@ Options is cli.Cli {
   zones as "--zone [LOG=]ZONE",
   slacks as "--slack [LOG=]LENGTH",
   same as "--match EVENT EVENT",
-  near as "--near EVENT EVENT LENGTH"
+  near as "--near EVENT EVENT LENGTH",
+  uptime_logs as "--uptime LOG",
+  reboots as "--reboot LOG:LINE"
 }
 
 fn read_sources(options: Options) -> List<Source> {
   names: List<Text> = options.files.map(file => file.text())
   zones = sources.values_by_log("--zone", options.zones, names)
   slacks = sources.values_by_log("--slack", options.slacks, names)
+  uptime_logs = options.uptime_logs.map(name => sources.find_log(names, name))
   var found = List<Source>(), seen = List<io.Stat>()
   for at, file in options.files {
     stat = io.stat(file.path()) else fail io.error(file.path(), :missing)
@@ -39,11 +45,14 @@ fn read_sources(options: Options) -> List<Source> {
     }
 
     seen.push(stat)
-    var source = Source { log: logs.parse(names[at], io.reader(file.path()).read_all()) }
+    format: Format? = if uptime_logs.has(at) { :any_number } else { none }
+    var source = Source { log: logs.parse(names[at], io.reader(file.path()).read_all(), format) }
     if zones[at] is some(text) { source.zone = sources.parse_zone(text) }
     if slacks[at] is some(text) { source.slack = sources.parse_tolerance(text) }
     found.push(source)
   }
+
+  for place in options.reboots { sources.declare_reboot(edit found, place) }
 
   found
 }

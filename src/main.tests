@@ -171,3 +171,58 @@ test "mistakes in a match are refused" with scenarios {
 
   expect refused(["2026-07-01T12:00:00Z\n"], "--match a:1 {event}") == "2: {message}"
 }
+
+test "one match dates a whole boot, but not the next one" with scenarios {
+  a = "[ 0.000000]\n[90.500000]\n[ 2.000000]\n"
+  expect merged([a], "--match a:2 2026-07-01T12:00:00.000Z") == """
+    # a:3: the count falls, so this is taken as a new boot. If it's jitter, use --slack
+    # a:3: nothing dates the boot that starts here. Tie one of its entries to an event with --match
+      2026-07-01 11:58:29.500000 .. 11:58:29.500999  a:1  [ 0.000000]
+      2026-07-01 12:00:00.000000 .. 12:00:00.000999  a:2  [90.500000]
+      2026-07-01 12:00:00.000000 .. ?                a:3  [ 2.000000]
+    """
+}
+
+test "a boot that nothing dates may be anywhere among the other entries" with scenarios {
+  expect merged(["2026-07-01T12:00:00Z", "12 up"], "--uptime b") == """
+    # b:1: nothing dates the boot that starts here. Tie one of its entries to an event with --match
+    [ order uncertain between files: 2 entries
+    | ? .. ?                                         b:1  12 up
+    | 2026-07-01 12:00:00.000000 .. 12:00:00.999999  a:1  2026-07-01T12:00:00Z
+    ]
+    """
+}
+
+test "a reboot that the count doesn't show can be declared" with scenarios {
+  options = "--match a:1 2026-07-01T12:00:00.000000Z --reboot a:2"
+  expect merged(["[5.000000]\n[60.000000]"], options).contains("2026-07-01 12:01:00.000000 .. ? ")
+}
+
+test "a fall that slack explains isn't a reboot" with scenarios {
+  options = "--match a:1 2026-07-01T12:00:00.000000Z --slack 1ms"
+  expect merged(["[5.000200]\n[5.000100]"], options) == """
+      2026-07-01 12:00:00.000000 .. 12:00:00.000000  a:1  [5.000200]
+      2026-07-01 12:00:00.000000 .. 12:00:00.001900  a:2  [5.000100]
+    """
+}
+
+test "the time between two entries of a boot settles a repeated hour" with scenarios {
+  texts = ["2026-10-25 01:10:00\n2026-10-25 01:20:00", "[100.0]\n[4300.0]"]
+  output = merged(texts, "--zone Europe/London --match a:1 b:1 --match a:2 b:2")
+  expect output.contains("00:10:00.000000 .. 00:10:00.999999  a:1")
+  expect output.contains("01:20:00.000000 .. 01:20:00.999999  a:2")
+}
+
+test "undated boots that disagree by a microsecond are refused" with scenarios {
+  texts = ["[1.000000]\n[2.000000]", "[5.000000]\n[6.000001]"]
+  expect refused(texts, "--match a:1 b:1 --match a:2 b:2")
+    .contains("rule out --match a:1 b:1 and --match a:2 b:2 together")
+}
+
+test "mistakes about boots are refused" with scenarios {
+  expect refused(["2026-07-01T12:00:00Z"], "--reboot a:1")
+    == "2: --reboot a:1 isn't an entry that counts seconds since boot"
+  expect refused(["[1.0]"], "--reboot a") == "2: a isn't LOG:LINE"
+  expect refused(["[0.0]\n[316224000000.0]\n".repeat(4)])
+    == "2: a log's boots add up to more than 36,000 years"
+}

@@ -27,11 +27,8 @@ fn parse_event(given: [Source], text: Str) -> Event {
     })
   }
 
-  if text.cut_last(':') is (name, some(digits))
-      and digits.to_int() is some(line)
-      and stamps.parse(text, :dated) is none {
-    log = sources.find_log(given.map(source => source.log.name), name)
-    return :entry(log, given[log].log.entry_at(line))
+  if stamps.parse(text, :dated) is none and sources.find_entry(given, text) is some((log, entry)) {
+    return :entry(log, entry)
   }
 
   fail Refusal.unusable("{text} isn't LOG:LINE or a time such as 2026-10-25T01:30:00Z")

@@ -4,11 +4,13 @@
 // A *history* gives each event one instant. Of two histories that fit the evidence, the earlier
 // instant of each event fits too, and so does the later. So pushing bounds along the links until
 // none moves finds the exact ranges, with no search through the readings of a repeated hour.
-import ./spans { Instant, Readings, Span }
+import ./spans { Readings, Span }
 
 // The event `to` happened at least `gap` microseconds after the event `from`. A negative gap says
 // how much earlier it may have been.
-pub data Link { from: Size, to: Size, gap: Instant }
+pub data Link { from: Size, to: Size, gap: Gap }
+
+type Gap = Int where -2 * spans.horizon <= it <= 2 * spans.horizon
 
 pub spec fn fits(history: [Int], events: [Readings], links: [Link]) -> Bool {
   history.size == events.size

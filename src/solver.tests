@@ -24,9 +24,9 @@ test "a cycle that gains one microsecond is refused at once, though nothing boun
 }
 
 type Small = Int where 0 <= it <= 3
-type Gap = Int where -4 <= it <= 3
+type SmallGap = Int where -4 <= it <= 3
 data SmallEvent { start: Small, width: Small, repeat: Small }
-data SmallLink { from: Small, to: Small, gap: Gap }
+data SmallLink { from: Small, to: Small, gap: SmallGap }
 
 fn SmallEvent.instants(self) -> List<Int> {
   List.filled_by(@width + 1, at => @start + at).flat_map(at => [at, at + 2 * @repeat])

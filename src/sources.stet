@@ -6,8 +6,9 @@ import ./logs { LogFile }
 import ./refusals { Refusal }
 import ./stamps
 
-// `slack` is how many microseconds each stamp may be off, either way.
-pub data Source { log: LogFile, zone: Zone? = none, slack: Int = 0 }
+// `slack` is how many microseconds each stamp may be off, either way. `reboots` has the entries
+// that the user says are the first of a boot.
+pub data Source { log: LogFile, zone: Zone? = none, slack: Int = 0, reboots: Set<Size> = Set() }
 
 // Returns the position of the log that `name` means. A folder may be left out if no other log has
 // the same file name.
@@ -21,6 +22,23 @@ pub fn find_log(names: [Text], name: Str) -> Size {
 
   names.find_where(given => given.ends_with(ending))
     else fail Refusal.unusable("{name} isn't one of the logs")
+}
+
+// Returns the log and the entry that LOG:LINE means, or none if the text has another form.
+pub fn find_entry(given: [Source], text: Str) -> (Size, Size)? {
+  (name, some(digits)) = text.cut_last(':') else return none
+  line = try digits.to_int()
+  log = find_log(given.map(source => source.log.name), name)
+  (log, given[log].log.entry_at(line))
+}
+
+pub fn declare_reboot(edit given: List<Source>, text: Str) {
+  (log, entry) = find_entry(given, text) else fail Refusal.unusable("{text} isn't LOG:LINE")
+  if given[log].log.entries[entry].stamp is not some(:uptime(_)) {
+    fail Refusal.unusable("--reboot {text} isn't an entry that counts seconds since boot")
+  }
+
+  given[log].reboots.add(entry)
 }
 
 // Takes each use of an option, as VALUE for all logs or LOG=VALUE for one, and returns each log's

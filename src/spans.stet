@@ -18,6 +18,10 @@ pub data Span { earliest: Instant, latest: Instant } where earliest <= latest
 
 pub const all_time = Span { earliest: -horizon, latest: horizon }
 
+pub fn Span.is_dated(self) -> Bool {
+  date_of(@earliest) is not none and date_of(@latest) is not none
+}
+
 pub spec fn Span.holds(self, instant: Int) -> Bool { @earliest <= instant <= @latest }
 
 // What a stamp may mean. The two spans differ only for a time that the clocks showed twice.

@@ -10,6 +10,11 @@ pub const calendar_seconds = 10_000 * 366 * 86_400
 // A count of microseconds, cut short to a whole `unit`. So 12.5 s is anything up to 12.599999 s.
 pub data Ticks { micros: Int, unit: Int }
 
+// Returns the least and the most that the true count may be, if it can be off by `slack`.
+pub fn Ticks.bounds(self, slack: Int) -> (Int, Int) {
+  (@micros - slack, @micros + @unit - 1 + slack)
+}
+
 // What a wall clock showed. `offset` is how far it was ahead of UTC, in microseconds.
 pub data Wall { year: Int?, month: Int, day: Int, time: Ticks, offset: Int? }
 
