@@ -5,22 +5,29 @@ import ./refusals { Refusal }
 import ./sources { Source }
 import ./spans { Readings, Span }
 import ./stamps { Ticks, Wall }
+import ./years
 
-// Returns the readings of each entry. One that has no full date may have been at any time.
-pub fn read_log(source: Source) -> List<Readings> {
+// Returns the readings of each entry. `first_year` is for a log whose stamps have no year.
+pub fn read_log(source: Source, first_year: Int?) -> List<Readings> {
   var readings = List<Readings>()
-  for at, entry in source.log.entries {
-    if entry.stamp is some(:wall(wall)) and wall.year is some(year) {
-      readings.push(read_wall(wall, year, source.zone, source.slack) catch problem {
-        fail problem.refusal(source.log.place(at), year)
-      })
-    } else {
-      readings.push(Readings.only(spans.all_time))
-    }
+  for at, count in years.count_from_first(source.log) {
+    readings.push(read_entry(source, at, first_year.map(year => year + count)))
   }
 
   check_line_order(source, readings)
   readings
+}
+
+// An entry that has no full date may have been at any time.
+pub fn read_entry(source: Source, entry: Size, missing_year: Int?) -> Readings {
+  if source.log.entries[entry].stamp is some(:wall(wall))
+      and (wall.year else missing_year) is some(year) {
+    return read_wall(wall, year, source.zone, source.slack) catch problem {
+      fail problem.refusal(source.log.place(entry), year)
+    }
+  }
+
+  Readings.only(spans.all_time)
 }
 
 pub type WallProblem = no_zone | no_such_date | skipped

@@ -7,9 +7,10 @@ import ./refusals { Refusal }
 import ./solver { Link }
 import ./sources { Source }
 import ./spans { Readings, Span }
+import ./years
 
 // What's known of one log. Both lists have an item for each entry.
-pub data Timing { readings: List<Readings>, ranges: List<Span> }
+pub data Timing { first_year: Int?, readings: List<Readings>, ranges: List<Span> }
 
 pub fn weigh(sources: [Source], known: [Match]) -> List<Timing> {
   if try_weigh(sources, known) is some(timings) { return timings }
@@ -29,15 +30,44 @@ pub fn weigh(sources: [Source], known: [Match]) -> List<Timing> {
   )
 }
 
+// A log's stamps say nothing until its year is settled, and then they may settle another log's.
 fn try_weigh(sources: [Source], known: [Match]) -> List<Timing>? {
+  var first_years = sources.map(source => source.year)
+  loop {
+    timings = try solve_with_years(sources, known, first_years)
+    var has_learned = false
+    for at, source in sources {
+      if first_years[at] is not none or not source.log.lacks_years() { continue }
+      match years.infer(source, timings[at].ranges) {
+        :settled(year) => {
+          first_years[at] = year
+          has_learned = true
+        }
+        :open => {}
+        :none_fits => return none
+      }
+    }
+
+    if not has_learned { return timings }
+  }
+}
+
+fn solve_with_years(sources: [Source], known: [Match], first_years: [Int?]) -> List<Timing>? {
   var graph = Graph {}
-  for source in sources { graph.add_log(source, clocks.read_log(source)) }
+  for at, source in sources {
+    graph.add_log(source, clocks.read_log(source, first_years[at]))
+  }
+
   for pair in known { graph.add_match(pair) }
 
   ranges = try solver.solve(graph.events, graph.links)
-  graph.logs.map(((start, end)) => Timing {
-    readings: graph.events[start..end],
-    ranges: ranges[start..end],
+  List.filled_by(sources.size, at => {
+    (start, end) = graph.logs[at]
+    Timing {
+      first_year: first_years[at],
+      readings: graph.events[start..end],
+      ranges: ranges[start..end],
+    }
   })
 }
 

@@ -72,3 +72,7 @@ pub fn LogFile.entry_at(self, line: Int) -> Size {
   if not (1 <= line <= @line_count) { fail Refusal.unusable("{@name} has no line {line}") }
   @entries.partition_point(entry => entry.line <= line) - 1
 }
+
+pub fn LogFile.lacks_years(self) -> Bool {
+  @entries.any(entry => entry.stamp is some(:wall(wall)) and wall.year is none)
+}

@@ -15,6 +15,7 @@ import ./stamps { Format }
 data Options {
   files: List<cli.File>,
   zones: List<Text>,  // the zone of local times: Europe/London, +02:00 or a POSIX TZ rule
+  years: List<Text>,  // the year of the first entry, where the stamps have none
   slacks: List<Text>,  // how far each stamp may be off, such as 2s
   same: List<(Text, Text)>,  // two records of one instant
   near: List<(Text, Text, Text)>,  // two events that were at most LENGTH apart
@@ -25,6 +26,7 @@ data Options {
 Options is cli.Cli {
   files as "LOG",
   zones as "--zone [LOG=]ZONE",
+  years as "--year [LOG=]YEAR",
   slacks as "--slack [LOG=]LENGTH",
   same as "--match EVENT EVENT",
   near as "--near EVENT EVENT LENGTH",
@@ -35,6 +37,7 @@ Options is cli.Cli {
 fn read_sources(options: Options) -> List<Source> {
   names: List<Text> = options.files.map(file => file.text())
   zones = sources.values_by_log("--zone", options.zones, names)
+  years = sources.values_by_log("--year", options.years, names)
   slacks = sources.values_by_log("--slack", options.slacks, names)
   uptime_logs = options.uptime_logs.map(name => sources.find_log(names, name))
   var found = List<Source>(), seen = List<io.Stat>()
@@ -48,6 +51,7 @@ fn read_sources(options: Options) -> List<Source> {
     format: Format? = if uptime_logs.has(at) { :any_number } else { none }
     var source = Source { log: logs.parse(names[at], io.reader(file.path()).read_all(), format) }
     if zones[at] is some(text) { source.zone = sources.parse_zone(text) }
+    if years[at] is some(text) { source.year = sources.parse_year(text) }
     if slacks[at] is some(text) { source.slack = sources.parse_tolerance(text) }
     found.push(source)
   }

@@ -113,6 +113,7 @@ test "mistakes in the logs' names and settings are refused" with scenarios {
     ("--zone UTC --zone CET", "--zone CET disagrees with an earlier --zone"),
     ("--zone Mars", "Mars isn't a zone's name, an offset such as +02:00 or a POSIX TZ rule"),
     ("--zone UTC+2", "UTC+2 can be read two ways, so write an offset such as +02:00"),
+    ("--year 26", "26 isn't a year of four digits"),
     ("--slack a=-1s", "-1s isn't a length of time such as 250ms, 2s or 5m"),
   )
 
@@ -225,4 +226,74 @@ test "mistakes about boots are refused" with scenarios {
   expect refused(["[1.0]"], "--reboot a") == "2: a isn't LOG:LINE"
   expect refused(["[0.0]\n[316224000000.0]\n".repeat(4)])
     == "2: a log's boots add up to more than 36,000 years"
+}
+
+test "a given year is the first entry's, and moves on when the date falls" with scenarios {
+  expect merged(["Jan  5 12:00:00\nDec 31 23:59:59\nFeb 29 00:00:00"], "--zone UTC --year 2027")
+    == """
+      # a:3: the date falls, so this is taken as a new year
+        2027-01-05 12:00:00.000000 .. 12:00:00.999999  a:1  Jan  5 12:00:00
+        2027-12-31 23:59:59.000000 .. 23:59:59.999999  a:2  Dec 31 23:59:59
+        2028-02-29 00:00:00.000000 .. 00:00:00.999999  a:3  Feb 29 00:00:00
+      """
+}
+
+test "a year passes through matches from log to log, across zones and New Year" with scenarios {
+  texts = ["Dec 31 23:30:00", "Dec 30 09:00:00\nJan  1 08:30:00", "2026-12-31T23:30:00Z"]
+  expect merged(texts, "--zone UTC --zone b=Asia/Tokyo --match a:1 b:2 --match b:2 c:1") == """
+    # a:1: the matches put the first stamp in 2026
+    # b:1: the matches put the first stamp in 2026
+    # b:2: the date falls, so this is taken as a new year
+      2026-12-30 00:00:00.000000 .. 00:00:00.999999  b:1  Dec 30 09:00:00
+    [ order uncertain between files: 3 entries
+    | 2026-12-31 23:30:00.000000 .. 23:30:00.999999  a:1  Dec 31 23:30:00
+    | 2026-12-31 23:30:00.000000 .. 23:30:00.999999  b:2  Jan  1 08:30:00
+    | 2026-12-31 23:30:00.000000 .. 23:30:00.999999  c:1  2026-12-31T23:30:00Z
+    ]
+    """
+}
+
+test "a year is never guessed" with scenarios {
+  expect merged(["Jul  1 11:00:00", "2026-07-01T12:00:00Z"], "--zone UTC") == """
+    # a:1: nothing settles the year, so this log's stamps aren't used. Give --year or --match
+    [ order uncertain between files: 2 entries
+    | ? .. ?                                         a:1  Jul  1 11:00:00
+    | 2026-07-01 12:00:00.000000 .. 12:00:00.999999  b:1  2026-07-01T12:00:00Z
+    ]
+    """
+}
+
+test "a rough time settles a year only if no other year fits" with scenarios {
+  options = "--zone UTC --near a:1 2027-07-01T00:00:00Z"
+  expect merged(["Feb 28 00:00:00"], "{options} 200d")
+    .contains("the matches put the first stamp in 2027")
+  expect merged(["Feb 28 00:00:00"], "{options} 300d").contains("nothing settles the year")
+  expect merged(["Feb 29 00:00:00"], "{options} 300d")
+    .contains("the matches put the first stamp in 2028")
+}
+
+test "a small step back is out of order, and not a new year" with scenarios {
+  log = each(
+    "Jul  1 12:00:00\nJul  1 11:59:59",
+    "Jul  1 00:00:00\nJun 30 23:59:59",
+    "Jan  1 00:00:00\nDec 31 23:59:59",
+  )
+  expect refused([log], "--zone UTC --year 2026").starts_with("1: a:2 is stamped 1s before a:1")
+  expect not merged([log], "--zone UTC --year 2026 --slack 1s").contains("2027")
+}
+
+test "lines out of order are blamed, and not the match that gave their year" with scenarios {
+  expect refused(
+    ["Jul  1 12:00:00\nJul  1 11:59:59"],
+    "--zone UTC --match a:1 2026-07-01T12:00:00Z",
+  ).starts_with("1: a:2 is stamped 1s before a:1")
+}
+
+test "a year that can't be right is refused" with scenarios {
+  expect refused(["Feb 29 00:00:00"], "--zone UTC --year 2026")
+    == "1: a:1 has a date that doesn't exist in 2026"
+  noon = "--match a:1 2026-07-01T12:00:00Z"
+  expect refused(["Jul  1 13:00:00"], "--zone UTC {noon}").contains("rule out {noon}.")
+  expect refused(["Jul  1 13:00:00"], noon)
+    == "2: a:1 has a local time, so give its zone with --zone"
 }

@@ -3,49 +3,80 @@ import ./boots
 import ./evidence { Timing }
 import ./sources { Source }
 import ./spans { Readings, Span }
+import ./years
+
+// Something to say about each of some lines, of which there may be none.
+type Remark { lines: List<Size>, text: Text }
 
 pub fn about(source: Source, timing: Timing) -> List<Text> {
-  boot_starts = boots.find(source).keys()
-  reboots = boot_starts.filter(at => at != boot_starts[0] and not source.reboots.has(at))
-  findings = [
-    (
-      "the count falls, so this is taken as a new boot. If it's jitter, use --slack",
-      reboots.map(at => source.log.entries[at].line),
-    ),
-    (
-      "nothing dates the boot that starts here. Tie one of its entries to an event with --match",
-      boot_starts
-        .filter(at => not timing.ranges[at].is_dated())
-        .map(at => source.log.entries[at].line),
-    ),
-    (
-      "the evidence doesn't settle which pass of a repeated hour this is",
-      lines_where(source, at => is_unsettled(timing.readings[at], timing.ranges[at])),
-    ),
-    (
-      "no usable stamp, so only the surrounding evidence places this",
-      lines_where(source, at => source.log.entries[at].stamp is none | some(:impossible)),
-    ),
-    (
-      "a stamp unlike the file's first, taken as part of the message above",
-      source.log.foreign_lines,
-    ),
-  ]
-
-  findings.filter_map(((remark, lines)) => {
-    first = try lines.first()
-    others = if lines.size > 1 { " and {lines.size - 1} more" } else { "" }
-    "{source.log.name}:{first}{others}: {remark}"
+  remarks = about_years(source, timing) + about_boots(source, timing) + about_stamps(source, timing)
+  remarks.filter_map(remark => {
+    first = try remark.lines.first()
+    others = if remark.lines.size > 1 { " and {remark.lines.size - 1} more" } else { "" }
+    "{source.log.name}:{first}{others}: {remark.text}"
   })
 }
 
-fn lines_where(source: Source, applies: fn(Size) -> Bool) -> List<Size> {
-  var lines = List<Size>()
-  for at, entry in source.log.entries {
-    if applies(at) { lines.push(entry.line) }
+fn about_years(source: Source, timing: Timing) -> List<Remark> {
+  counts = years.count_from_first(source.log)
+  verdict = match timing.first_year {
+    some(year) => "the matches put the first stamp in {year}"
+    none => "nothing settles the year, so this log's stamps aren't used. Give --year or --match"
   }
 
-  lines
+  [
+    remark_on(source, verdict, at => at == 0 and source.year is none and source.log.lacks_years()),
+    remark_on(
+      source,
+      "the date falls, so this is taken as a new year",
+      at => at > 0 and counts[at] > counts[at - 1],
+    ),
+  ]
+}
+
+fn about_boots(source: Source, timing: Timing) -> List<Remark> {
+  starts = boots.find(source)
+  first = starts.keys().first() else return []
+  [
+    remark_on(
+      source,
+      "the count falls, so this is taken as a new boot. If it's jitter, use --slack",
+      at => at != first and starts.has(at) and not source.reboots.has(at),
+    ),
+    remark_on(
+      source,
+      "nothing dates the boot that starts here. Tie one of its entries to an event with --match",
+      at => starts.has(at) and not timing.ranges[at].is_dated(),
+    ),
+  ]
+}
+
+fn about_stamps(source: Source, timing: Timing) -> List<Remark> {
+  [
+    remark_on(
+      source,
+      "the evidence doesn't settle which pass of a repeated hour this is",
+      at => is_unsettled(timing.readings[at], timing.ranges[at]),
+    ),
+    remark_on(
+      source,
+      "no usable stamp, so only the surrounding evidence places this",
+      at => source.log.entries[at].stamp is none | some(:impossible),
+    ),
+    Remark {
+      lines: source.log.foreign_lines,
+      text: "a stamp unlike the file's first, taken as part of the message above",
+    },
+  ]
+}
+
+fn remark_on(source: Source, text: Str, applies_to_entry: fn(Size) -> Bool) -> Remark {
+  var lines = List<Size>()
+  for at, entry in source.log.entries {
+    if applies_to_entry(at) { lines.push(entry.line) }
+  }
+
+  Remark { lines, text }
 }
 
 fn is_unsettled(readings: Readings, range: Span) -> Bool {

@@ -6,9 +6,13 @@ import ./logs { LogFile }
 import ./refusals { Refusal }
 import ./stamps
 
-// `slack` is how many microseconds each stamp may be off, either way. `reboots` has the entries
-// that the user says are the first of a boot.
-pub data Source { log: LogFile, zone: Zone? = none, slack: Int = 0, reboots: Set<Size> = Set() }
+pub data Source {
+  log: LogFile,
+  zone: Zone? = none,
+  year: Int? = none,           // the first entry's year, if the stamps have none
+  slack: Int = 0,              // how many microseconds each stamp may be off, either way
+  reboots: Set<Size> = Set(),  // the entries that are declared to be the first of a boot
+}
 
 // Returns the position of the log that `name` means. A folder may be left out if no other log has
 // the same file name.
@@ -83,4 +87,9 @@ pub fn parse_tolerance(text: Str) -> Int {
   }
 
   fail Refusal.unusable("{text} isn't a length of time such as 250ms, 2s or 5m")
+}
+
+pub fn parse_year(text: Str) -> Int {
+  if text.size == 4 and text.to_u64() is some(year) { return Int(year) }
+  fail Refusal.unusable("{text} isn't a year of four digits")
 }

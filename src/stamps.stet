@@ -7,6 +7,9 @@ pub const day = 86_400 * second
 // The calendar runs for ten thousand years, so no real length of time is longer.
 pub const calendar_seconds = 10_000 * 366 * 86_400
 
+// A year that has every date, for checking a stamp whose own year is missing.
+pub const any_leap_year = 2000
+
 // A count of microseconds, cut short to a whole `unit`. So 12.5 s is anything up to 12.599999 s.
 pub data Ticks { micros: Int, unit: Int }
 
@@ -69,7 +72,6 @@ pub fn parse_offset(text: [u8]) -> Int? {
 
 const byte_order_mark: [u8; 3] = [0xef, 0xbb, 0xbf]
 const digit_set = ascii_set("0123456789")
-const any_leap_year = 2000
 
 type Reader { rest: [u8] }
 

@@ -1,0 +1,64 @@
+// Works out the years of a log whose stamps have none.
+import time
+import ./clocks
+import ./logs { LogFile }
+import ./sources { Source }
+import ./spans { Span }
+import ./stamps
+
+// A date that steps back by up to this many days is out of order, and not most of a year later.
+const max_days_out_of_order = 31
+
+// Returns, for each entry, how many years after the first entry's its year is.
+pub fn count_from_first(log: LogFile) -> List<Int> {
+  var years = 0, previous: Int? = none
+  log.entries.map(entry => {
+    some(:wall(wall)) = entry.stamp else return years
+    if wall.year is not none { return years }
+
+    date =
+      time.Date.of(stamps.any_leap_year, wall.month, wall.day) else panic("a stamp's date exists")
+    today = date.day_of_year()
+    step = today - (previous else today)
+    if step < -max_days_out_of_order { years += 1 }
+
+    // A line of December 31 was written late, after one of January 1.
+    if step == 365 { years -= 1 }
+    previous = today
+    years
+  })
+}
+
+pub type Verdict = settled(Int) | open | none_fits
+
+// Looks for the year of the first entry, given the ranges that the other evidence allows.
+pub fn infer(source: Source, ranges: [Span]) -> Verdict {
+  anchor = ranges.find_min_by(range => range.latest - range.earliest) else return :open
+  earliest = spans.date_of(ranges[anchor].earliest) else return :open
+  latest = spans.date_of(ranges[anchor].latest) else return :open
+
+  // A zone's offset can put a stamp in the year next to UTC's, and slack can put it further off.
+  margin = 1 + source.slack.ceil_div(365 * stamps.day)
+  counts = count_from_first(source.log)
+  lowest = earliest.year - margin - counts[anchor]
+  var candidates = List.filled_by(latest.year - earliest.year + 2 * margin + 1, at => lowest + at)
+  candidates.retain(year => fits(source, anchor, year + counts[anchor], ranges[anchor]))
+
+  // The last candidate is kept even if another entry rules it out, because reading the whole log
+  // in that year then says what's wrong, and where.
+  for at, range in ranges {
+    if candidates.size <= 1 { break }
+    candidates.retain(year => fits(source, at, year + counts[at], range))
+  }
+
+  match candidates {
+    [] => :none_fits
+    [only] => :settled(only)
+    else => :open
+  }
+}
+
+fn fits(source: Source, entry: Size, year: Int, range: Span) -> Bool {
+  readings = clocks.read_entry(source, entry, year) catch :contradiction(_) { return false }
+  readings.earliest_from(range.earliest) is some(found) and found <= range.latest
+}
