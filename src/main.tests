@@ -61,6 +61,7 @@ test "a repeated hour stays open when nothing settles it" with scenarios {
 test "line order settles a repeated hour" with scenarios {
   a = "2026-10-25 01:10:00\n2026-10-25 01:50:00\n2026-10-25 01:05:00.000250\n2026-10-25 01:55:00\n"
   expect merged([a], "--zone {each("Europe/London", "GMT0BST,M3.5.0/1,M10.5.0")}") == """
+    # a:3: the time falls, so the clocks are taken to have gone back. If it's jitter, use --slack
       2026-10-25 00:10:00.000000 .. 00:10:00.999999  a:1  2026-10-25 01:10:00
       2026-10-25 00:50:00.000000 .. 00:50:00.999999  a:2  2026-10-25 01:50:00
       2026-10-25 01:05:00.000250 .. 01:05:00.000250  a:3  2026-10-25 01:05:00.000250

@@ -55,6 +55,11 @@ fn about_stamps(source: Source, timing: Timing) -> List<Remark> {
   [
     remark_on(
       source,
+      "the time falls, so the clocks are taken to have gone back. If it's jitter, use --slack",
+      at => at > 0 and timing.readings[at].first.latest < timing.readings[at - 1].first.earliest,
+    ),
+    remark_on(
+      source,
       "the evidence doesn't settle which pass of a repeated hour this is",
       at => is_unsettled(timing.readings[at], timing.ranges[at]),
     ),
