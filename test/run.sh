@@ -29,3 +29,12 @@ expect_text err 'no such file or folder'
 
 expect_exit 0 "$PROGRAM" --help
 expect_text out usage
+
+# The example in README.md.
+cp "$(dirname "$0")"/../example/* .
+expect_exit 0 "$PROGRAM" app.log syslog dmesg --zone app.log=Europe/London --zone syslog=UTC \
+  --near app.log:3 syslog:2 5s --match dmesg:2 syslog:2 --match dmesg:4 syslog:3
+diff merged.txt out
+
+expect_exit 1 "$PROGRAM" dmesg --match dmesg:1 dmesg:2
+expect_text err 'rule out --match dmesg:1 dmesg:2'

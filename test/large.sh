@@ -1,0 +1,24 @@
+#!/bin/sh
+# Merges three logs of 200,000 entries each, which run through a repeated hour.
+set -eu
+export LC_ALL=C
+
+awk 'function clock(s) { return sprintf("%02d:%02d:%02d", s / 3600, s / 60 % 60, s % 60) }
+BEGIN {
+  for (i = 0; i < 200000; i++) {
+    s = int(i / 10)
+    printf "2026-10-25T%s.%d00Z entry %d\n", clock(s), i % 10, i > "a"
+    printf "Oct 25 %s entry %d\n", clock(s < 3600 ? s + 3600 : s), i > "b"
+    printf "[%d.%d00000] entry %d\n", s, i % 10, i > "c"
+  }
+}'
+
+"$PROGRAM" a b c --zone Europe/London --match a:1 b:1 --match a:200000 c:200000 > out
+
+# Each log can be taken back out of the merged one.
+for log in a b c; do
+  grep -F "  $log:" out | cut -c 60- | cmp - "$log"
+done
+
+# All is settled, so each second makes one bracket, with ten entries from each log.
+test "$(grep -c '^\[ order uncertain between files: 30 entries$' out)" = 20000
