@@ -1,10 +1,43 @@
 # Notes
 
+## Open questions about the spec
+- **How far can a clock be trusted?** Stamps are taken as right to their last digit, and lines as in
+  true order, unless `--slack` says otherwise. So even a small step back inside a repeated hour is
+  taken as the clocks going back, and in a count of seconds as a reboot. The output notes both.
+- **Should contradictory evidence still give a timeline?** It's refused, with the cause. That
+  includes a stamp that runs backward outside a repeated hour, and a time that the zone skipped.
+- **How long can a log with no years be silent?** A date that falls by more than 31 days begins the
+  next year, a smaller fall is out of order, and December 31 right after January 1 is the day
+  before. Otherwise the year stays, so a silence of a year or more isn't seen.
+- **What about a reboot after which the count doesn't fall,** or falls by less than slack explains?
+  It isn't seen, and has to be declared with `--reboot`.
+
 ## Rules that must always hold
 1. Every entry appears once, with all of its lines together.
 2. Entries from one file keep their order.
 3. An entry's range holds every time that the evidence allows, so a repeated hour is resolved only
    when the evidence settles it.
 4. A range is no wider than the evidence makes it, so a repeated hour that is settled is resolved.
+   The exception is a log whose year is open, whose stamps aren't used or checked at all.
 5. Entries from different files whose ranges overlap are never shown as certainly ordered.
 6. Evidence that contradicts itself is refused, and never turned into a timeline.
+
+## Other rules
+- A zone or a year is never guessed, from this machine or from the other logs' dates. A local time
+  with no zone is refused. An open year or an undated boot gives ranges with `?`.
+- A match settles a year only if it bounds one of the log's entries on both sides.
+- Time is counted in whole microseconds. Stamps are taken as cut short, and not rounded.
+- A bound outside the years 0 to 9999 is printed as `?`.
+- A stamp's own offset, `Z`, `UTC` or `GMT` comes before `--zone`. Other abbreviations, such as
+  `BST`, aren't read. `AM` and `PM` are.
+- `--zone` refuses `UTC+2`, which POSIX reads backward, and a summer time rule with no dates. Named
+  zones come from a database that's built in.
+- Text above a file's first stamp is one entry, and so is a line whose stamp names no time, such as
+  February 30 or a leap second. Only their neighbors and matches place them.
+- A line with another kind of stamp than its file's is part of the message above, and is noted.
+- A blank file has no entries. Any other file with no stamp is refused, as is a file named twice.
+- In an option, a log's folder may be left out if that's unambiguous, and LINE may be any line of
+  the entry.
+- Entries come by their earliest time, and then by their log's place on the command line.
+- Messages keep their bytes, except that CR LF becomes LF, and ASCII control characters other than
+  tabs are spelled out, as in `\x1b`.
