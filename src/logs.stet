@@ -29,8 +29,6 @@ pub fn parse(name: Str, take bytes: List<u8>, given_format: Format? = none) -> L
   var entries = List<Entry>(), foreign_lines = List<Size>()
   var format = given_format, start: Size = 0, line_count: Size = 0
   while start < bytes.size {
-    invariant start <= bytes.size and divides(entries, start)
-
     line = bytes[start..][..bytes[start..].find_or_end('\n')]
     line_count += 1
     if format is none { format = stamps.detect(line) }

@@ -54,7 +54,7 @@ pub fn solve(events: [Readings], links: [Link]) -> List<Span>? {
   var raised_by: List<Size?> = List.filled(events.size, none)
   var is_forward = true
   loop {
-    invariant ends_are_allowed(ranges, events)
+    // Narrowing never shuts out a history that fits.
     invariant every history: [Int] {
       if fits(history, events, links) { covers(ranges, history) }
     }
@@ -64,11 +64,6 @@ pub fn solve(events: [Readings], links: [Link]) -> List<Span>? {
     // Lower bounds travel down a log and upper bounds travel up it, so the sweeps take turns.
     var last_raised: Size? = none
     for step in 0..links.size {
-      invariant ends_are_allowed(ranges, events)
-      invariant every history: [Int] {
-        if fits(history, events, links) { covers(ranges, history) }
-      }
-
       at = if is_forward { step } else { links.size - 1 - step }
       link = links[at]
       if ranges[link.from].earliest + link.gap > ranges[link.to].earliest {

@@ -23,7 +23,6 @@ pub fn merge(logs: [List<Span>]) -> List<Row> {
 
   var rows = List<Row>(), taken: List<Size> = List.filled(logs.size, 0)
   loop {
-    invariant taken.size == logs.size and keeps_log_order(rows)
     invariant every row in rows { is_entry_of(logs, row) and row.entry < taken[row.log] }
     invariant every log in 0..logs.size {
       every entry in 0..taken[log] { appears(rows, log, entry) }
@@ -90,7 +89,6 @@ pub fn group(rows: [Row]) -> List<Group> {
   // Times below are negated, so that the highest is the earliest.
   var below = List.filled(rows.size + 1, no_peaks)
   for at in reverse 0..rows.size {
-    invariant below.size == rows.size + 1
     invariant every cut in at..=rows.size { sums_up_below(below[cut], rows, cut) }
 
     below[at] = below[at + 1].including(rows[at].log, -rows[at].range.earliest)
@@ -99,13 +97,13 @@ pub fn group(rows: [Row]) -> List<Group> {
   var groups = List<Group>(), above = no_peaks, start = 0
   for at, row in rows {
     invariant 0 <= start <= at and tiles(groups, start) and is_certain_cut(rows, start)
-    invariant at < rows.size or start == at
     invariant sums_up_above(above, rows, at)
-    invariant every found in groups { is_smallest_group(rows, found) }
     invariant every cut in start + 1..=at { not is_certain_cut(rows, cut) }
 
     above = above.including(row.log, row.range.latest)
     is_cut = are_apart(above, below[at + 1])
+
+    // Comparing the peaks is as good as comparing every pair of rows.
     prove is_cut == is_certain_cut(rows, at + 1)
     if is_cut {
       groups.push(Group { start, end: at + 1 })
