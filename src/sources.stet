@@ -75,9 +75,16 @@ pub fn parse_zone(text: Str) -> Zone {
     return Zone.from_changes(zone.Offset { seconds: offset / stamps.second, name: text }, [])
   }
 
-  zone.parse_posix(text) else fail Refusal.unusable(
+  rules = zone.parse_posix(text) else fail Refusal.unusable(
     "{text} isn't a zone's name, an offset such as +02:00 or a POSIX TZ rule"
   )
+
+  // With no dates, a rule would get those of the United States, and so repeat the wrong hour.
+  if not text.contains(",") and rules.next_change(Moment.epoch()) is not none {
+    fail Refusal.unusable("{text} doesn't say when the clocks change")
+  }
+
+  rules
 }
 
 // Reads a length of time such as 2s, and returns its microseconds.
