@@ -46,7 +46,12 @@ fn entry_text(sources: [Source], row: Row, gutter: Str, place_width: Int) -> Lis
 fn range_text(range: Span) -> Text {
   earliest = instant_text(range.earliest)
   is_one_day = range.earliest.floor_div(stamps.day) == range.latest.floor_div(stamps.day)
-  latest = if is_one_day { time_text(range.latest) } else { instant_text(range.latest) }
+  latest = if is_one_day and range.is_dated() {
+    time_text(range.latest)
+  } else {
+    instant_text(range.latest)
+  }
+
   "{earliest} .. {latest}"
 }
 
