@@ -59,7 +59,12 @@ pub fn parse(name: Str, take bytes: List<u8>, given_format: Format? = none) -> L
 pub fn LogFile.lines_of(self, entry: Size) -> List<[u8]> {
   end = @entries.get(entry + 1)?.start else @bytes.size
   text = @bytes[@entries[entry].start..end]
-  (text.strip_suffix("\n") else text).split('\n').map(line => line.strip_suffix("\r") else line)
+  parts = text.split('\n').list()
+  var lines = parts[..parts.size - 1].map(line => line.strip_suffix("\r") else line)
+
+  // The last line may have no line break.
+  if parts.last() is some(rest) and not rest.is_empty() { lines.push(rest) }
+  lines
 }
 
 // Names an entry for the user, as in app.log:12.

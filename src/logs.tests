@@ -11,6 +11,10 @@ test "lines with no stamp stay with the entry above" {
   expect entries_of(text) == ["1:[1.0] a|  b||c", "5:[2.0] d"]
 }
 
+test "a carriage return is dropped only as part of a line break" {
+  expect entries_of("[1.0] a\r\r\nb\r") == ["1:[1.0] a\r|b\r"]
+}
+
 test "text above the first stamp is an entry of its own, unless it's blank" {
   expect entries_of("  at main\nend\n[1.0] a\n") == ["1:  at main|end", "3:[1.0] a"]
   expect entries_of("\n[1.0] a\n[2.0] b\n") == ["1:|[1.0] a", "3:[2.0] b"]

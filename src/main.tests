@@ -45,6 +45,36 @@ test "logs are interleaved, messages stay whole, and overlaps are bracketed" wit
     """
 }
 
+table Piece | written: Str | printed: Str {
+  word      | "café"       | "café"
+  space     | " "          | " "
+  tab       | "\t"         | "\t"
+  bracket   | "]"          | "]"
+  bar       | "|"          | "|"
+  backslash | "\\"         | "\\"
+  nul       | "\u{0}"      | "\\x00"
+  overwrite | "\r]"        | "\\x0d]"
+  separator | "\u{1f}"     | "\\x1f"
+  delete    | "\u{7f}"     | "\\x7f"
+}
+
+test "every line of a message is printed as it was written" (
+  lines: List<List<Piece>>,
+  has_crlf: Bool,
+  is_bracketed: Bool,
+) with scenarios {
+  line_break = if has_crlf { "\r\n" } else { "\n" }
+  gutter = if is_bracketed { "|" } else { " " }
+  var a = "2026-07-01T12:00:00Z{line_break}", expected = ""
+  for pieces in lines {
+    a.add("{pieces.map(piece => piece.written).join("")}{line_break}")
+    expected.add("{gutter.pad_end(54)}{pieces.map(piece => piece.printed).join("")}\n")
+  }
+
+  output = merged([a, if is_bracketed { "2026-07-01T12:00:00Z" } else { "2026-07-01T12:00:01Z" }])
+  expect output.contains("a:1  2026-07-01T12:00:00Z\n{expected}{gutter} 2026-07-01 12:00:0")
+}
+
 test "a repeated hour stays open when nothing settles it" with scenarios {
   a = "2026-10-25 00:59:00\n2026-10-25 01:30:00\n2026-10-25 02:00:00\n"
   expect merged([a, "2026-10-25T01:00:00Z"], "--zone a=Europe/London") == """

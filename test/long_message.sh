@@ -1,0 +1,14 @@
+#!/bin/sh
+# Merges a message of 100,000 lines, whose last is a megabyte long, and takes it back out.
+set -eu
+export LC_ALL=C
+
+awk 'BEGIN {
+  print "2026-07-01T12:00:00Z stack overflow"
+  for (i = 1; i < 99999; i++) printf "  at frame %d\n", i
+  for (i = 0; i < 100000; i++) printf "%010d", i
+  print ""
+}' > a
+
+"$PROGRAM" a > out
+tail -n +2 out | cut -c 55- | cmp - a
