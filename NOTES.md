@@ -4,6 +4,8 @@
 - **How far can a clock be trusted?** Stamps are taken as right to their last digit, and lines as in
   true order, unless `--slack` says otherwise. So even a small step back inside a repeated hour is
   taken as the clocks going back, and in a count of seconds as a reboot. The output notes both.
+  Such a reboot counts as much as a declared one, so an unexplained step back from 5000 s puts the
+  next entry at least that long after it.
 - **Should contradictory evidence still give a timeline?** It's refused, with the cause. That
   includes a stamp that runs backward outside a repeated hour, and a time that the zone skipped.
 - **How long can a log with no years be silent?** A date that falls by more than 31 days begins the

@@ -99,18 +99,22 @@ fn Graph.add_log(edit self, source: Source, readings: [Readings]) {
 
   // Each boot is an event at an unknown time, which its entries are measured from.
   boot_starts = boots.find(source)
-  var boot = start
+  var boot = start, last_counted: Size? = none
   for at, entry in source.log.entries {
     event = start + at
     if at > 0 { @keep_order(event - 1, event) }
-    if boot_starts.has(at) { boot = @add_event(Readings.only(spans.all_time)) }
+    some(:uptime(ticks)) = entry.stamp else continue
+    if boot_starts.has(at) {
+      boot = @add_event(Readings.only(spans.all_time))
 
-    // A count that falls may only be jitter, so only a declared boot has to follow the line above.
-    if at > 0 and source.reboots.has(at) { @keep_order(event - 1, boot) }
-    if entry.stamp is some(:uptime(ticks)) {
-      (least, most) = ticks.bounds(source.slack)
-      @keep_apart(boot, event, least, most)
+      // A line with no count may be from either side of a reboot, unless the user has said which.
+      before: Size? = if at > 0 and source.reboots.has(at) { event - 1 } else { last_counted }
+      if before is some(earlier) { @keep_order(earlier, boot) }
     }
+
+    (least, most) = ticks.bounds(source.slack)
+    @keep_apart(boot, event, least, most)
+    last_counted = event
   }
 }
 

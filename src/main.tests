@@ -214,7 +214,7 @@ test "one match dates a whole boot, but not the next one" with scenarios {
     # a:3: nothing dates the boot that starts here. Tie one of its entries to an event with --match
       2026-07-01 11:58:29.500000 .. 11:58:29.500999  a:1  [ 0.000000]
       2026-07-01 12:00:00.000000 .. 12:00:00.000999  a:2  [90.500000]
-      2026-07-01 12:00:00.000000 .. ?                a:3  [ 2.000000]
+      2026-07-01 12:00:02.000000 .. ?                a:3  [ 2.000000]
     """
 }
 
@@ -231,6 +231,20 @@ test "a boot that nothing dates may be anywhere among the other entries" with sc
 test "a reboot that the count doesn't show can be declared" with scenarios {
   options = "--match a:1 2026-07-01T12:00:00.000000Z --reboot a:2"
   expect merged(["[5.000000]\n[60.000000]"], options).contains("2026-07-01 12:01:00.000000 .. ? ")
+}
+
+test "a new boot begins after the last entry of the old one, declared or not" with scenarios {
+  a = "[ 5000.000000] last\n[  100.000000] after"
+  options = "--match a:1 2026-07-01T12:00:00.000000Z {each("", "--reboot a:2")}"
+  expect merged([a], options).contains("2026-07-01 12:01:40.000000 .. ? ")
+  expect refused([a], "{options} --match a:2 2026-07-01T12:01:39Z").starts_with("1: ")
+}
+
+test "a line with no count may be from either boot, unless the reboot is declared" with scenarios {
+  a = "[5000.0]\n[99999999999999.0]\n[100.0]"
+  options = "--match a:1 2026-07-01T12:00:00Z --match a:2 2026-07-01T12:01:00Z"
+  expect merged([a], options).contains("2026-07-01 12:01:40.000000 .. ? ")
+  expect merged([a], "{options} --reboot a:3").contains("2026-07-01 12:02:40.000000 .. ? ")
 }
 
 test "a fall that slack explains isn't a reboot" with scenarios {
