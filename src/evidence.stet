@@ -112,8 +112,9 @@ fn Graph.add_log(edit self, source: Source, readings: [Readings]) {
       if before is some(earlier) { @keep_order(earlier, boot) }
     }
 
+    // Whatever the slack, an entry can't be older than its boot.
     (least, most) = ticks.bounds(source.slack)
-    @keep_apart(boot, event, least, most)
+    @keep_apart(boot, event, max(least, 0), most)
     last_counted = event
   }
 }

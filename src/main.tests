@@ -255,6 +255,12 @@ test "a fall that slack explains isn't a reboot" with scenarios {
     """
 }
 
+test "slack doesn't put an entry before its own boot" with scenarios {
+  options = "--match a:1 2026-07-01T12:00:00.000000Z --slack 2s"
+  expect merged(["[0.000000]\n[10.000000]"], options)
+    .contains("12:00:06.000000 .. 12:00:12.000000  a:2")
+}
+
 test "the time between two entries of a boot settles a repeated hour" with scenarios {
   texts = ["2026-10-25 01:10:00\n2026-10-25 01:20:00", "[100.0]\n[4300.0]"]
   output = merged(texts, "--zone Europe/London --match a:1 b:1 --match a:2 b:2")
