@@ -30,6 +30,7 @@
 - A match settles a year only if it bounds one of the log's entries on both sides.
 - Time is counted in whole microseconds. Stamps are taken as cut short, and not rounded.
 - A bound outside the years 0 to 9999 is printed as `?`.
+- Boots that add up to more than 10,000 years, over all the logs, are refused.
 - A stamp's own offset, `Z`, `UTC` or `GMT` comes before `--zone`. Other abbreviations, such as
   `BST`, aren't read. `AM` and `PM` are.
 - `--zone` refuses `UTC+2`, which POSIX reads backward, and a summer time rule with no dates. Named

@@ -18,3 +18,16 @@ pub fn find(source: Source) -> Set<Size> {
 
   starts
 }
+
+// Returns the least time that the log's boots can have lasted in all, in microseconds.
+pub fn total_length(source: Source) -> i128 {
+  starts = find(source)
+  var total: i128 = 0, reached = 0
+  for at, entry in source.log.entries {
+    some(:uptime(ticks)) = entry.stamp else continue
+    if starts.has(at) { total += replace(edit reached, 0) }
+    reached = max(reached, ticks.bounds(source.slack).0)
+  }
+
+  total + reached
+}

@@ -7,19 +7,25 @@ import ./refusals { Refusal }
 import ./solver { Link }
 import ./sources { Source }
 import ./spans { Readings, Span }
+import ./stamps
 import ./years
 
 // What's known of one log. Both lists have an item for each entry.
 pub data Timing { first_year: Int?, readings: List<Readings>, ranges: List<Span> }
 
 pub fn weigh(sources: [Source], known: [Match]) -> List<Timing> {
+  // Longer boots could carry a bound from the horizon into the calendar, and so make up a date.
+  if sources.sum(boots.total_length) > stamps.calendar_seconds * stamps.second {
+    fail Refusal.unusable(
+      "the logs' boots add up to more than 10,000 years. If their counts jitter, use --slack"
+    )
+  }
+
   if try_weigh(sources, known) is some(timings) { return timings }
 
   culprits = find_conflict(known, some_of => try_weigh(sources, some_of) is none)
-
-  // Each log's order has been checked, so alone it can only overrun the horizon.
   if culprits.is_empty() {
-    fail Refusal.unusable("a log's boots add up to more than 36,000 years")
+    panic("a log whose order has been checked can't conflict with itself")
   }
 
   quoted = culprits.map(culprit => culprit.text).join(" and ")

@@ -278,8 +278,15 @@ test "mistakes about boots are refused" with scenarios {
   expect refused(["2026-07-01T12:00:00Z"], "--reboot a:1")
     == "2: --reboot a:1 isn't an entry that counts seconds since boot"
   expect refused(["[1.0]"], "--reboot a") == "2: a isn't LOG:LINE"
-  expect refused(["[0.0]\n[316224000000.0]\n".repeat(4)])
-    == "2: a log's boots add up to more than 36,000 years"
+}
+
+test "boots so long that they'd make up a date are refused" with scenarios {
+  too_long =
+    "2: the logs' boots add up to more than 10,000 years. If their counts jitter, use --slack"
+  longest = "[0.0]\n[316224000000.0]\n"
+  expect refused([longest.repeat(each(2, 4, 100))]) == too_long
+  expect refused([longest, longest], "--match a:2 b:1") == too_long
+  expect merged([longest]).count("? .. ?") == 2
 }
 
 test "a given year is the first entry's, and moves on when the date falls" with scenarios {
