@@ -8,9 +8,10 @@
   next entry at least that long after it.
 - **Should contradictory evidence still give a timeline?** It's refused, with the cause. That
   includes a stamp that runs backward outside a repeated hour, and a time that the zone skipped.
-- **How long can a log with no years be silent?** A date that falls by more than 31 days begins the
-  next year, a smaller fall is out of order, and December 31 right after January 1 is the day
-  before. Otherwise the year stays, so a silence of a year or more isn't seen.
+- **How long can a log with no years be silent?** A date that falls by more than 31 days, counted
+  as in a leap year, begins the next year. A smaller fall is out of order, and December 31 right
+  after January 1 is the day before. Otherwise the year stays, so a silence of a year or more isn't
+  seen.
 - **What about a reboot after which the count doesn't fall,** or falls by less than slack explains?
   It isn't seen, and has to be declared with `--reboot`.
 
@@ -27,7 +28,8 @@
 ## Other rules
 - A zone or a year is never guessed, from this machine or from the other logs' dates. A local time
   with no zone is refused. An open year or an undated boot gives ranges with `?`.
-- A match settles a year only if it bounds one of the log's entries on both sides.
+- Matches settle a year only if they bound a stamped entry of the log from below and one from above,
+  and just one year puts every stamp inside the range that the other evidence gives its entry.
 - Time is counted in whole microseconds. Stamps are taken as cut short, and not rounded.
 - A bound outside the years 0 to 9999 is printed as `?`.
 - Boots that add up to more than 10,000 years, over all the logs, are refused.

@@ -333,6 +333,29 @@ test "a rough time settles a year only if no other year fits" with scenarios {
     .contains("the matches put the first stamp in 2028")
 }
 
+test "a match on a line with no stamp settles no year for stamps on one side of it" with scenarios {
+  (log, line) = each(
+    ("cut off\nMar  1 00:00:00", 1),
+    ("cut off\nFeb 29 00:00:00", 1),
+    ("Oct  1 00:00:00\nFeb 30 00:00:00", 2),
+  )
+
+  expect merged([log], "--zone UTC --match a:{line} 2025-07-01T12:00:00Z")
+    .contains("nothing settles the year")
+}
+
+test "a match on a line with no stamp settles the year for stamps around it" with scenarios {
+  a = "Dec 31 23:59:59\nDec 31 23:59:60\nJan  1 00:00:01"
+  expect merged([a], "--zone UTC --match a:2 2017-01-01T00:00:00Z")
+    .contains("the matches put the first stamp in 2016")
+}
+
+test "a line with no stamp may be years before the first stamp" with scenarios {
+  options = "--zone UTC --match a:1 2020-07-01T12:00:00Z --near a:2 2026-03-01T00:00:00Z 1h"
+  expect merged(["cut off\nMar  1 00:00:00"], options)
+    .contains("the matches put the first stamp in 2026")
+}
+
 test "a small step back is out of order, and not a new year" with scenarios {
   log = each(
     "Jul  1 12:00:00\nJul  1 11:59:59",

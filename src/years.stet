@@ -33,15 +33,14 @@ pub type Verdict = settled(Int) | open | none_fits
 
 // Looks for the year of the first entry, given the ranges that the other evidence allows.
 pub fn infer(source: Source, ranges: [Span]) -> Verdict {
-  anchor = ranges.find_min_by(range => range.latest - range.earliest) else return :open
-  earliest = spans.date_of(ranges[anchor].earliest) else return :open
-  latest = spans.date_of(ranges[anchor].latest) else return :open
-
-  // A zone's offset can put a stamp in the year next to UTC's, and slack can put it further off.
-  margin = 1 + source.slack.ceil_div(365 * stamps.day)
+  // A line with no usable stamp may be any number of years from its neighbors, so it's left out.
+  stamped = List
+    .filled_by(ranges.size, at => Size(at))
+    .filter(at => source.log.entries[at].stamp is some(:wall(_)))
+  anchor = stamped.min_by(at => ranges[at].latest - ranges[at].earliest) else return :open
   counts = count_from_first(source.log)
-  lowest = earliest.year - margin - counts[anchor]
-  var candidates = List.filled_by(latest.year - earliest.year + 2 * margin + 1, at => lowest + at)
+  (lowest, highest) = years_to_try(source, stamped, ranges, counts) else return :open
+  var candidates = List.filled_by(max(highest - lowest + 1, 0), at => lowest + at)
   candidates.retain(year => fits(source, anchor, year + counts[anchor], ranges[anchor]))
 
   // The last candidate is kept even if another entry rules it out, because reading the whole log
@@ -56,6 +55,19 @@ pub fn infer(source: Source, ranges: [Span]) -> Verdict {
     [only] => :settled(only)
     else => :open
   }
+}
+
+// Returns the lowest and the highest year that the first entry could have, or none if the stamped
+// entries are unbounded on one side.
+fn years_to_try(source: Source, stamped: [Size], ranges: [Span], counts: [Int]) -> (Int, Int)? {
+  first = try stamped.first_where(at => spans.date_of(ranges[at].earliest) is not none)
+  last = try stamped.last_where(at => spans.date_of(ranges[at].latest) is not none)
+  earliest = try spans.date_of(ranges[first].earliest)
+  latest = try spans.date_of(ranges[last].latest)
+
+  // A zone's offset can put a stamp in the year next to UTC's, and slack can put it further off.
+  margin = 1 + source.slack.ceil_div(365 * stamps.day)
+  (earliest.year - margin - counts[first], latest.year + margin - counts[last])
 }
 
 fn fits(source: Source, entry: Size, year: Int, range: Span) -> Bool {
