@@ -108,6 +108,12 @@ test "a step back that slack explains doesn't settle a repeated hour" with scena
       """
 }
 
+test "a fall is noted though the line just above doesn't show it" with scenarios {
+  between = each("01:30:08", "01:30:60")
+  a = "2026-10-25 01:30:10\n2026-10-25 {between}\n2026-10-25 01:30:06\n2026-10-25 01:30:06"
+  expect merged([a], "--zone Europe/London --slack 1s").starts_with("# a:3: the time falls")
+}
+
 test "a log's own zone comes before the one for all" with scenarios {
   noon = "2026-07-01 12:00:00"
   expect merged([noon, noon], "--zone b=+02:00 --zone -05:00") == """

@@ -52,11 +52,12 @@ fn about_boots(source: Source, timing: Timing) -> List<Remark> {
 }
 
 fn about_stamps(source: Source, timing: Timing) -> List<Remark> {
+  falls = find_falls(timing.readings)
   [
     remark_on(
       source,
       "the time falls, so the clocks are taken to have gone back. If it's jitter, use --slack",
-      at => at > 0 and timing.readings[at].first.latest < timing.readings[at - 1].first.earliest,
+      at => falls.has(at),
     ),
     remark_on(
       source,
@@ -82,6 +83,22 @@ fn remark_on(source: Source, text: Str, applies_to_entry: fn(Size) -> Bool) -> R
   }
 
   Remark { lines, text }
+}
+
+// Returns the entries at which line order first rules out the first pass of a repeated hour. The
+// entry that does so may be several lines up.
+fn find_falls(readings: [Readings]) -> Set<Size> {
+  var falls = Set<Size>(), reached = -spans.horizon
+  for at, reading in readings {
+    if reading.first.latest < reached {
+      falls.add(at)
+      reached = reading.first.earliest
+    }
+
+    reached = max(reached, reading.first.earliest)
+  }
+
+  falls
 }
 
 fn is_unsettled(readings: Readings, range: Span) -> Bool {
