@@ -3,6 +3,8 @@
 import time
 import zone
 import server/scenarios { CommandResult, run_command }
+import ./incidents
+import ./model
 
 // Runs the command on logs named a, b and c.
 fn untangle(texts: [Str], options: Str) -> CommandResult {
@@ -502,5 +504,85 @@ test "the printed timeline never misleads about what really happened" (
         expect above.latest < row.earliest
       }
     }
+  }
+}
+
+// What follows compares the command with the plain model, on drawn incidents.
+
+fn run_incident(incident: incidents.Incident) -> CommandResult {
+  texts = incident.logs.map(log => log.text())
+  untangle(texts.map(text => text[..]), incident.options())
+}
+
+fn check_against_model(incident: incidents.Incident) {
+  outcome = run_incident(incident)
+  ranges = model.ranges_of(incident) else {
+    expect (outcome.exit_code, outcome.stdout) == (1, "")
+    expect not incident.is_honest
+    check_culprits(incident, outcome.stderr)
+    return
+  }
+
+  expect (outcome.exit_code, outcome.stderr) == (0, "")
+  lines = outcome.stdout.lines().filter(line => not line.starts_with("#")).map(line => "{line}")
+
+  // The rules leave open the order of entries that have no earliest time, so that's read back.
+  var rows = List<model.Row>()
+  for line in lines {
+    (_, some(place)) = line.cut_text(" is ") else continue
+    log = Size(place[0] - 'a')
+    entry = rows.count(row => row.log == log)
+    rows.push(model.Row { log, entry, range: ranges[log][entry] })
+  }
+
+  expect rows.size == incident.logs.sum(log => log.entries.size)
+  expect rows.map(row => row.range.earliest.map(at => (at, Int(row.log))) else (0, 0)).is_sorted()
+  expect lines == model.printed(incident, rows)
+  for row in rows {
+    truth = incident.logs[row.log].entries[row.entry].truth
+    expect not incident.is_honest
+      or (row.range.earliest else truth) <= truth <= (row.range.latest else truth)
+  }
+}
+
+// The matches that a refusal names do conflict, and wouldn't if any one were left out.
+fn check_culprits(incident: incidents.Incident, message: Str) {
+  (_, some(rest)) = message.cut_text(" rule out ") else return
+  named = rest.cut_text(". Check").0.trim_suffix(" together").split_text(" and ").map(text => {
+    incident.ties.first_where(tie => incident.tie_text(tie) == text) else panic("not a given match")
+  })
+
+  expect model.ranges_of(incidents.Incident { ..incident, ties: named }) is none
+  for at in 0..named.size {
+    ties = named[..at] + named[at + 1..]
+    expect model.ranges_of(incidents.Incident { ..incident, ties }) is not none
+  }
+}
+
+test "the timeline, or the refusal, is the plain model's" (seed: u64) with scenarios {
+  check_against_model(incidents.draw(seed))
+}
+
+test "the command agrees with the model on a fixed thousand incidents" with scenarios {
+  check_against_model(incidents.draw(u64(each(0..1000))))
+}
+
+test "those incidents reach each kind of outcome" with scenarios {
+  set_time_limit(120s)
+  outcomes = List.filled_by(1000, seed => run_incident(incidents.draw(u64(seed))))
+  for words in [
+    "order uncertain",
+    "taken as a new boot",
+    "nothing dates the boot",
+    "taken to have gone back",
+    "which pass",
+    "taken as a new year",
+    "the matches put the first stamp",
+    "nothing settles the year",
+    "together. Check",
+    "which is above it",
+    "clocks skipped",
+  ] {
+    expect outcomes.any(outcome => outcome.stdout.contains(words) or outcome.stderr.contains(words))
   }
 }
