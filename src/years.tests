@@ -66,3 +66,18 @@ test "a later entry can rule out a year that the best matched one allows" {
   expect infer(source, [Span { earliest, latest }, Span { earliest, latest: spans.horizon }])
     == :settled(2028)
 }
+
+test "an entry that's years into the log settles the year of the first" {
+  log = logs.parse("a", "Jul  1 12:00:00Z\nJan  1 12:00:00Z\n".repeat(5).bytes)
+  noon = noon_on(2026, 1, 1) else panic("a valid date")
+  var ranges = List.filled(9, Span { earliest: -spans.horizon, latest: noon })
+  ranges.push(Span { earliest: noon, latest: noon })
+  expect infer(Source { log }, ranges) == :settled(2021)
+}
+
+test "bounds on entries that are years apart settle the year together" {
+  log = logs.parse("a", "Jul  1 12:00:00Z\nJan  1 12:00:00Z\n".repeat(5).bytes)
+  earliest = noon_on(2021, 1, 1) else panic("a valid date")
+  latest = noon_on(2026, 6, 1) else panic("a valid date")
+  expect infer(Source { log }, List.filled(10, Span { earliest, latest })) == :settled(2021)
+}
