@@ -17,6 +17,7 @@ test "a carriage return is dropped only as part of a line break" {
 
 test "text above the first stamp is an entry of its own, unless it's blank" {
   expect entries_of("  at main\nend\n[1.0] a\n") == ["1:  at main|end", "3:[1.0] a"]
+  expect entries_of(")\n[1.0] a\n") == ["1:)", "2:[1.0] a"]
   expect entries_of("\n[1.0] a\n[2.0] b\n") == ["1:|[1.0] a", "3:[2.0] b"]
 }
 
@@ -30,4 +31,10 @@ test "a blank file has no entries, and one with no stamps is refused" {
   expect entries_of(each("", "\n \n")).is_empty()
   expect entries_of("12 up\n") fails :unusable(_)
   expect parse("a", "12 up\n13 down\n".bytes, :any_number).entries.size == 2
+}
+
+test "each line is found in the entry that it's part of" {
+  log = parse("a", "[1.0] a\n  b\n  c\n".repeat(1000).bytes)
+  for line in 1..=3000 { expect log.entry_at(line) == (line - 1) / 3 }
+  expect log.entry_at(each(0, 3001)) fails :unusable(_)
 }

@@ -154,6 +154,7 @@ test "mistakes in the logs' names and settings are refused" with scenarios {
     ("--zone UTC --zone CET", "--zone CET disagrees with an earlier --zone"),
     ("--zone Mars", "Mars isn't a zone's name, an offset such as +02:00 or a POSIX TZ rule"),
     ("--zone UTC+2", "UTC+2 can be read two ways, so write an offset such as +02:00"),
+    ("--zone gmt-5", "gmt-5 can be read two ways, so write an offset such as +02:00"),
     ("--zone CET-1CEST", "CET-1CEST doesn't say when the clocks change"),
     ("--year 26", "26 isn't a year of four digits"),
     ("--slack a=-1s", "-1s isn't a length of time such as 250ms, 2s or 5m"),

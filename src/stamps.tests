@@ -1,3 +1,5 @@
+import zone
+
 const half_past_one = Ticks { micros: 5400 * second, unit: second }
 const hour = 3600 * second
 
@@ -50,6 +52,42 @@ test "offsets" {
   expect wall_of("2026-10-25 01:30:00-03:30").offset == -7 * hour / 2
 }
 
+test "every hour reads the same on a twelve-hour clock" {
+  hours = each(0..24)
+  line = "Oct 25 {((hours + 11) % 12 + 1).zero_pad(2)}:00:00 {if hours < 12 { "AM" } else { "PM" }}"
+  expect wall_of(line).time.micros == hours * hour
+}
+
+test "after a space, an offset has to be whole quarters of an hour, up to 14 hours" {
+  separator = each("", ":")
+  for minutes in -1439..=1439 {
+    clock = "{(minutes.abs() / 60).zero_pad(2)}{separator}{(minutes.abs() % 60).zero_pad(2)}"
+    text = "{if minutes < 0 { "-" } else { "+" }}{clock}"
+    offset = minutes * 60 * second
+    expect wall_of("2026-10-25 01:30:00{text} up").offset == offset
+
+    likely: Int? = if minutes % 15 == 0 and minutes.abs() <= 14 * 60 { offset } else { none }
+    expect wall_of("2026-10-25 01:30:00 {text} up").offset == likely
+  }
+}
+
+type Micros = Int where time.min_millis * 1000 <= it <= time.max_millis * 1000
+type Places = Int where 0 <= it <= 9
+
+test "a stamp reads back as the time that was written" (micros: Micros, places: Places) {
+  moment = Moment.epoch() + micros * 1us
+  date = time.date(moment)
+  fraction = if places == 0 { "" } else { zone.format("%.9f", moment)[..1 + places] }
+  unit = 10.pow(max(6 - places, 0))
+  ticks = Ticks { micros: micros.floor_mod(day) / unit * unit, unit }
+  wall = Wall { year: date.year, month: date.month, day: date.day, time: ticks, offset: none }
+  for pattern in ["%F %T", "%FT%T", "[%Y/%m/%d %T"] {
+    expect wall_of("{zone.format(pattern, moment)}{fraction} up") == wall
+  }
+
+  expect wall_of("{zone.format("%b %e %T", moment)}{fraction} up") == Wall { ..wall, year: none }
+}
+
 test "the start of a message isn't taken for an offset" {
   expect wall_of(
     "2026-10-25 01:30:00{each(" -12 C", " -1234 bytes", " UTCD", "-INFO", " - up")}"
@@ -63,6 +101,8 @@ test "a stamp of the right shape may name no time" {
     "2016-12-31 23:59:60",
     "2026-10-25 01:60:00",
     "2026-10-25 01:30:00+25:00",
+    "2026-10-25 01:30:00+24:00",
+    "2026-10-25 01:30:00+01:60",
     "2026-10-25 01:30:00 UTC+1",
   )
   expect parse(line, :dated) == :impossible
