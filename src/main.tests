@@ -391,6 +391,26 @@ test "a year that can't be right is refused" with scenarios {
     == "2: a:1 has a local time, so give its zone with --zone"
 }
 
+test "a repeated hour is noted as open if one microsecond of each pass fits" with scenarios {
+  options = "--zone Europe/London --near a:1 2026-10-25T01:00:00.000000Z 30m"
+  expect merged(["2026-10-25 01:30:00.000000"], options).contains("which pass")
+}
+
+test "only what was inferred is noted" with scenarios {
+  (log, options) = each(
+    ("2026-10-25T01:30:00.000000Z\n".repeat(2), ""),
+    ("Jan  1 00:00:00\nDec 31 23:59:59", "--zone UTC --year 2026 --slack 1s"),
+    ("[5.0]\n[1.0]", "--reboot a:2 --match a:2 2026-07-01T12:00:00Z --near a:1 a:2 1h"),
+  )
+
+  expect not merged([log], options).contains("#")
+}
+
+test "a stamp that runs backward is compared with the latest one above it" with scenarios {
+  a = "2026-07-01T12:00:10Z\n2026-07-01T12:00:08Z\n2026-07-01T12:00:06Z"
+  expect refused([a], "--slack 1s").starts_with("1: a:3 is stamped 4s before a:1")
+}
+
 // What follows makes up a true history, writes it down as three machines would, and checks the
 // printed timeline against the truth. It calls none of the program's own code.
 

@@ -38,3 +38,16 @@ diff merged.txt out
 
 expect_exit 1 "$PROGRAM" dmesg --match dmesg:1 dmesg:2
 expect_text err 'rule out --match dmesg:1 dmesg:2'
+
+# A line break in a log's name can't start a line of the output.
+name=$(printf 'x\n]')
+echo '[1.0] up' > "$name"
+expect_exit 0 "$PROGRAM" "$name"
+test "$(grep -cF 'x\x0a]:1' out)" = 2
+test "$(wc -l < out)" -eq 3
+
+# Lost output isn't a success.
+if [ -w /dev/full ]; then
+  expect_exit 3 sh -c '"$PROGRAM" dmesg > /dev/full'
+  expect_text err 'the output is incomplete'
+fi
