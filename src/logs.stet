@@ -26,6 +26,9 @@ spec fn divides(entries: [Entry], size: Int) -> Bool {
 
 // Unless a format is given, the file's first stamp decides it.
 pub fn parse(name: Str, take bytes: List<u8>, given_format: Format? = none) -> LogFile {
+  // Nothing of the file is lost, unless it's blank.
+  claim if succeeds { result.bytes == old bytes or (old bytes).trim().is_empty() }
+
   var entries = List<Entry>(), foreign_lines = List<Size>()
   var format = given_format, start: Size = 0, line_count: Size = 0
   while start < bytes.size {
@@ -57,6 +60,8 @@ pub fn parse(name: Str, take bytes: List<u8>, given_format: Format? = none) -> L
 
 // Returns an entry's lines, without their line breaks.
 pub fn LogFile.lines_of(self, entry: Size) -> List<[u8]> {
+  claim are_lines_of(result, @bytes_of(entry))
+
   end = @entries.get(entry + 1)?.start else @bytes.size
   text = @bytes[@entries[entry].start..end]
   parts = text.split('\n').list()
@@ -65,6 +70,26 @@ pub fn LogFile.lines_of(self, entry: Size) -> List<[u8]> {
   // The last line may have no line break.
   if parts.last() is some(rest) and not rest.is_empty() { lines.push(rest) }
   lines
+}
+
+spec fn LogFile.bytes_of(self, entry: Int) -> [u8] {
+  if not (0 <= entry < @entries.size) { return [] }
+  end = if entry + 1 < @entries.size { @entries[entry + 1].start } else { @bytes.size }
+  @bytes[@entries[entry].start..end]
+}
+
+// Each part that a line feed ends is a line, less the CR of a CR LF, and so is any text after the
+// last.
+spec fn are_lines_of(lines: [[u8]], text: [u8]) -> Bool {
+  parts = text.parts('\n')
+  ended = parts.size - 1
+  lines.size >= ended
+    and (every at in 0..ended { parts[at] == lines[at] or parts[at] == lines[at] + ['\r'] })
+    and if parts[ended].size == 0 {
+      lines.size == ended
+    } else {
+      lines.size == ended + 1 and lines[ended] == parts[ended]
+    }
 }
 
 // Names an entry for the user, as in app.log:12.

@@ -33,13 +33,23 @@ pub fn write<E>(sources: [Source], timings: [Timing], add: fn([u8]) fails E) {
 }
 
 fn entry_text(sources: [Source], row: Row, gutter: Str, place_width: Int) -> List<u8> {
-  log = sources[row.log].log
-  lines = log.lines_of(row.entry)
-  range = range_text(row.range).pad_end(range_width)
-  label = "{gutter} {range}  {log.place(row.entry).pad_end(place_width)}  "
+  // Every line of the entry is printed, whole and in order, and with nothing between them.
+  claim if sources[row.log].log.lines_of(row.entry) returns lines
+      and label_text(sources, row, gutter, place_width) returns label
+      and gutter.pad_end(label.char_count()) returns indent {
+    result == printed(label, lines[0]) + lines[1..].flat_map(rest => printed(indent, rest))
+  }
+
+  lines = sources[row.log].log.lines_of(row.entry)
+  label = label_text(sources, row, gutter, place_width)
   var text = line(label, lines[0])
   for rest in lines[1..] { text.append(line(gutter.pad_end(label.char_count()), rest)) }
   text
+}
+
+fn label_text(sources: [Source], row: Row, gutter: Str, place_width: Int) -> Text {
+  range = range_text(row.range).pad_end(range_width)
+  "{gutter} {range}  {sources[row.log].log.place(row.entry).pad_end(place_width)}  "
 }
 
 // The date is left off the latest time when it's the same as the earliest's.
@@ -70,6 +80,11 @@ fn time_text(instant: Instant) -> Text {
 
 // Control characters are spelled out, since on a terminal they could overwrite the brackets.
 fn line(label: [u8], message: [u8]) -> List<u8> {
+  claim result == printed(label, message)
+
+  // No message can end its line early, or move a terminal's cursor.
+  claim every byte in result[..result.size - 1] { byte >= ' ' or byte == '\t' }
+
   var text = concat([label, message])
   if text.any(is_control) {
     text =
@@ -81,3 +96,16 @@ fn line(label: [u8], message: [u8]) -> List<u8> {
 }
 
 fn is_control(byte: u8) -> Bool { (byte < ' ' and byte != '\t') or byte == 0x7f }
+
+spec fn printed(label: [u8], message: [u8]) -> [u8] {
+  (label + message).flat_map(byte => spelled(byte)) + ['\n']
+}
+
+spec fn spelled(byte: u8) -> [u8] {
+  digits = "0123456789abcdef".bytes
+  if byte is 0..=8 | 10..=31 | 127 {
+    ['\\', 'x', digits[byte / 16], digits[byte % 16]]
+  } else {
+    [byte]
+  }
+}
