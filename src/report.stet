@@ -4,7 +4,7 @@ import ./remarks
 import ./sources { Source }
 import ./spans { Instant, Span }
 import ./stamps
-import ./timeline { Row }
+import ./timeline { Row, is_certain_cut }
 
 const range_width = "2026-10-25 00:30:00.000000 .. 00:30:00.999999".size
 
@@ -18,18 +18,73 @@ pub fn write<E>(sources: [Source], timings: [Timing], add: fn([u8]) fails E) {
     }
   }
 
-  rows = timeline.merge(timings.map(timing => timing.ranges))
-  for group in timeline.group(rows) {
+  write_rows(sources, timeline.merge(timings.map(timing => timing.ranges)), place_width, add)
+}
+
+// A claim can't name the calls of `add`, so print only through the three helpers below.
+fn write_rows<E>(sources: [Source], rows: [Row], place_width: Int, add: fn([u8]) fails E) {
+  // Each row is written once, in order.
+  claim before write_entry(row: row) { rows.get(write_entry.calls.size) == row }
+  claim if succeeds { write_entry.calls.size == rows.size and not is_in_bracket() }
+
+  // A row is marked as uncertain just when it's inside a bracket.
+  claim before write_entry(gutter: gutter) {
+    gutter == if is_in_bracket() { "|" } else { " " }
+  }
+
+  // A bracket's edges, and those of a row outside one, are only where the order is certain.
+  claim before open_bracket(_, _) {
+    not is_in_bracket() and is_certain_cut(rows, write_entry.calls.size)
+  }
+
+  claim before close_bracket(_) {
+    is_in_bracket() and is_certain_cut(rows, write_entry.calls.size)
+  }
+
+  claim before write_entry(row: _) {
+    is_in_bracket()
+      or (is_certain_cut(rows, write_entry.calls.size)
+        and is_certain_cut(rows, write_entry.calls.size + 1))
+  }
+
+  groups = timeline.group(rows)
+  for at, group in groups {
+    invariant write_entry.calls.size == if at == 0 { 0 } else { groups[at - 1].end }
+    invariant open_bracket.calls.size == close_bracket.calls.size
+
     members = rows[group.start..group.end]
     if members is [only] {
-      add(entry_text(sources, only, " ", place_width))
+      write_entry(sources, only, " ", place_width, add)
       continue
     }
 
-    add("[ order uncertain between files: {members.size} entries\n")
-    for row in members { add(entry_text(sources, row, "|", place_width)) }
-    add("]\n")
+    open_bracket(members.size, add)
+    for done, row in members {
+      invariant write_entry.calls.size == group.start + done
+
+      write_entry(sources, row, "|", place_width, add)
+    }
+
+    close_bracket(add)
   }
+}
+
+spec fn is_in_bracket() -> Bool { open_bracket.calls.size > close_bracket.calls.size }
+
+fn open_bracket<E>(size: Size, add: fn([u8]) fails E) {
+  add("[ order uncertain between files: {size} entries\n")
+}
+
+fn close_bracket<E>(add: fn([u8]) fails E) { add("]\n") }
+
+fn write_entry<E>(
+  sources: [Source],
+  row: Row,
+  gutter: Str,
+  place_width: Int,
+  add: fn([u8]) fails E,
+) {
+  add(entry_text(sources, row, gutter, place_width))
 }
 
 fn entry_text(sources: [Source], row: Row, gutter: Str, place_width: Int) -> List<u8> {

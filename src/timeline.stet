@@ -123,7 +123,7 @@ spec fn tiles(groups: [Group], size: Int) -> Bool {
     }
 }
 
-spec fn is_certain_cut(rows: [Row], cut: Int) -> Bool {
+pub spec fn is_certain_cut(rows: [Row], cut: Int) -> Bool {
   0 <= cut <= rows.size and every above in 0..cut {
     every below in cut..rows.size {
       rows[above].log == rows[below].log or rows[above].range.latest < rows[below].range.earliest
