@@ -1,10 +1,10 @@
-// Puts the stamps, the order of lines and the matches to the solver, and returns each entry's
-// range.
+// Weighs the stamps, the order of lines and the matches, and returns each entry's range or says why
+// there is none.
 import ./boots
 import ./clocks
-import ./matches { Event, Match }
+import ./graph
+import ./matches { Match }
 import ./refusals { Refusal }
-import ./solver { Link }
 import ./sources { Source }
 import ./spans { Readings, Span }
 import ./stamps
@@ -59,21 +59,12 @@ fn try_weigh(sources: [Source], known: [Match]) -> List<Timing>? {
 }
 
 fn solve_with_years(sources: [Source], known: [Match], first_years: [Int?]) -> List<Timing>? {
-  var graph = Graph {}
-  for at, source in sources {
-    graph.add_log(source, clocks.read_log(source, first_years[at]))
-  }
-
-  for pair in known { graph.add_match(pair) }
-
-  ranges = try solver.solve(graph.events, graph.links)
-  List.filled_by(sources.size, at => {
-    (start, end) = graph.logs[at]
-    Timing {
-      first_year: first_years[at],
-      readings: graph.events[start..end],
-      ranges: ranges[start..end],
-    }
+  var readings = List.filled_by(sources.size, at => clocks.read_log(sources[at], first_years[at]))
+  var ranges = try graph.find_ranges(sources, readings, sources.map(boots.find), known)
+  List.filled_by(sources.size, at => Timing {
+    first_year: first_years[at],
+    readings: replace(edit readings[at], []),
+    ranges: replace(edit ranges[at], []),
   })
 }
 
@@ -93,60 +84,4 @@ fn find_conflict<E>(known: [Match], conflicts: fn([Match]) -> Bool fails E) -> L
   }
 
   culprits
-}
-
-// `logs` says where each log's entries start and end among the events.
-type Graph { events: List<Readings> = [], links: List<Link> = [], logs: List<(Size, Size)> = [] }
-
-fn Graph.add_log(edit self, source: Source, readings: [Readings]) {
-  start = @events.size
-  @events.extend(readings)
-  @logs.push((start, @events.size))
-
-  // Each boot is an event at an unknown time, which its entries are measured from.
-  boot_starts = boots.find(source)
-  var boot = start, last_counted: Size? = none
-  for at, entry in source.log.entries {
-    event = start + at
-    if at > 0 { @keep_order(event - 1, event) }
-    some(:uptime(ticks)) = entry.stamp else continue
-    if boot_starts.has(at) {
-      boot = @add_event(Readings.only(spans.all_time))
-
-      // A line with no count may be from either side of a reboot, unless the user has said which.
-      before: Size? = if at > 0 and source.reboots.has(at) { event - 1 } else { last_counted }
-      if before is some(earlier) { @keep_order(earlier, boot) }
-    }
-
-    // Whatever the slack, an entry can't be older than its boot.
-    (least, most) = ticks.bounds(source.slack)
-    @keep_apart(boot, event, max(least, 0), most)
-    last_counted = event
-  }
-}
-
-fn Graph.add_match(edit self, pair: Match) {
-  one = @event_for(pair.one)
-  other = @event_for(pair.other)
-  @keep_apart(one, other, -pair.within, pair.within)
-}
-
-fn Graph.event_for(edit self, event: Event) -> Size {
-  match event {
-    :entry(log, entry) => @logs[log].0 + entry
-    :time(readings) => @add_event(readings)
-  }
-}
-
-fn Graph.add_event(edit self, readings: Readings) -> Size {
-  @events.push(readings)
-  @events.size - 1
-}
-
-fn Graph.keep_order(edit self, from: Size, to: Size) { @links.push(Link { from, to, gap: 0 }) }
-
-// Says that `to` came between `least` and `most` microseconds after `from`.
-fn Graph.keep_apart(edit self, from: Size, to: Size, least: Int, most: Int) {
-  @links.push(Link { from: to, to: from, gap: -most })
-  @links.push(Link { from, to, gap: least })
 }
