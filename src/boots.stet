@@ -5,7 +5,7 @@ import ./stamps { Ticks }
 // Returns the first entry of each boot. A new boot begins where the user says so, or where the
 // count falls by more than the stamps' precision and slack can explain.
 pub fn find(source: Source) -> Set<Size> {
-  claim every at in 0..source.log.entries.size { result.has(at) == begins_boot(source, result, at) }
+  claim are_starts_of(source, result)
 
   var starts = Set<Size>(), reached = 0
   spec var current = 0
@@ -38,6 +38,10 @@ pub fn find(source: Source) -> Set<Size> {
   }
 
   starts
+}
+
+pub spec fn are_starts_of(source: Source, starts: Set<Size>) -> Bool {
+  every at in 0..source.log.entries.size { starts.has(at) == begins_boot(source, starts, at) }
 }
 
 pub spec fn count_at(source: Source, at: Int) -> Ticks? {

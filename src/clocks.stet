@@ -9,6 +9,8 @@ import ./years
 
 // Returns the readings of each entry. `first_year` is for a log whose stamps have no year.
 pub fn read_log(source: Source, first_year: Int?) -> List<Readings> {
+  claim if succeeds { result.size == source.log.entries.size }
+
   var readings = List<Readings>()
   for at, count in years.count_from_first(source.log) {
     readings.push(read_entry(source, at, first_year.map(year => year + count)))

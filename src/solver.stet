@@ -18,7 +18,7 @@ pub spec fn fits(history: [Int], events: [Readings], links: [Link]) -> Bool {
     and every link in links { obeys(history, link) }
 }
 
-spec fn obeys(history: [Int], link: Link) -> Bool {
+pub spec fn obeys(history: [Int], link: Link) -> Bool {
   link.from < history.size
     and link.to < history.size
     and history[link.from] + link.gap <= history[link.to]
