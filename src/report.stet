@@ -98,7 +98,15 @@ fn entry_text(sources: [Source], row: Row, gutter: Str, place_width: Int) -> Lis
   lines = sources[row.log].log.lines_of(row.entry)
   label = label_text(sources, row, gutter, place_width)
   var text = line(label, lines[0])
-  for rest in lines[1..] { text.append(line(gutter.pad_end(label.char_count()), rest)) }
+  indent = gutter.pad_end(label.char_count())
+  for at, rest in lines[1..] {
+    // The prover can find this for itself, but only after a long search.
+    invariant text
+      == printed(label, lines[0]) + lines[1..][..at].flat_map(done => printed(indent, done))
+
+    text.append(line(indent, rest))
+  }
+
   text
 }
 
@@ -141,13 +149,15 @@ fn line(label: [u8], message: [u8]) -> List<u8> {
   claim every byte in result[..result.size - 1] { byte >= ' ' or byte == '\t' }
 
   var text = concat([label, message])
-  if text.any(is_control) {
-    text =
-      text.flat_map(byte => if is_control(byte) { concat(["\\x{byte.hex(2)}"]) } else { [byte] })
-  }
-
+  if text.any(is_control) { text = text.flat_map(spell_out) }
   text.push('\n')
   text
+}
+
+fn spell_out(byte: u8) -> List<u8> {
+  claim result == spelled(byte)
+
+  if is_control(byte) { concat(["\\x{byte.hex(2)}"]) } else { [byte] }
 }
 
 fn is_control(byte: u8) -> Bool { (byte < ' ' and byte != '\t') or byte == 0x7f }
