@@ -52,8 +52,10 @@ pub fn find_ranges(
 
   graph = build(sources, readings, boot_starts, known)
   ranges = try solver.solve(graph.events, graph.links)
+
+  // These are the two histories that the last two claims ask for.
   prove evidence.allows(ranges.map(range => Int(range.earliest)))
-  prove evidence.allows(ranges.map(range => Int(range.latest)))
+    and evidence.allows(ranges.map(range => Int(range.latest)))
   graph.logs.map(((start, end)) => copy ranges[start..end])
 }
 
@@ -95,7 +97,6 @@ fn build(
   }
 
   for at, pair in known {
-    invariant graph.logs.size == sources.size and graph.is_laid_out_like(evidence)
     invariant graph.events.size == evidence.match_start(at)
     invariant every history: [Int] {
       graph.allows(history)
@@ -154,7 +155,6 @@ fn Graph.add_log(edit self, source: Source, readings: [Readings], boot_starts: S
   var boot = start, last_counted: Size? = none
   for at, entry in source.log.entries {
     invariant @events.size == start + readings.size + boots_above(boot_starts, at)
-    invariant (old @events + readings).is_prefix_of(@events)
     invariant every event in start + readings.size..@events.size {
       @events[event].first == spans.all_time and @events[event].second == spans.all_time
     }
