@@ -64,11 +64,11 @@ pub fn LogFile.lines_of(self, entry: Size) -> List<[u8]> {
 
   end = @entries.get(entry + 1)?.start else @bytes.size
   text = @bytes[@entries[entry].start..end]
-  parts = text.split('\n').list()
-  var lines = parts[..parts.size - 1].map(line => line.strip_suffix("\r") else line)
+  var lines = text.split('\n').list()
+  for at in 0..lines.size - 1 { lines[at] = lines[at].strip_suffix("\r") else lines[at] }
 
   // The last line may have no line break.
-  if parts.last() is some(rest) and not rest.is_empty() { lines.push(rest) }
+  if lines[lines.size - 1].is_empty() { _ = lines.pop() }
   lines
 }
 

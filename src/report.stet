@@ -98,7 +98,7 @@ fn entry_text(sources: [Source], row: Row, gutter: Str, place_width: Int) -> Lis
   lines = sources[row.log].log.lines_of(row.entry)
   label = label_text(sources, row, gutter, place_width)
   var text = line(label, lines[0])
-  indent = gutter.pad_end(label.char_count())
+  indent = if lines.size > 1 { gutter.pad_end(label.char_count()) } else { "" }
   for at, rest in lines[1..] {
     // The prover can find this for itself, but only after a long search.
     invariant text
