@@ -22,3 +22,9 @@ done
 
 # All is settled, so each second makes one bracket, with ten entries from each log.
 test "$(grep -c '^\[ order uncertain between files: 30 entries$' out)" = 20000
+
+# A bound has to pass through 40,000 reboots in a row. Each boot lasts at least 4 s.
+awk 'BEGIN { for (i = 0; i < 200000; i++) printf "[%d.000000] entry %d\n", i % 5, i }' > d
+"$PROGRAM" d --match d:100000 2026-07-01T12:00:00.000000Z > out
+grep -qF '  ? .. 2026-06-30 13:46:40.000000                d:1  ' out
+grep -qF '  2026-07-02 10:13:20.000000 .. ?                d:200000  ' out
