@@ -32,6 +32,8 @@
   and just one year puts every stamp inside the range that the other evidence gives its entry.
 - Time is counted in whole microseconds. Stamps are taken as cut short, and not rounded.
 - A bound outside the years 0 to 9999 is printed as `?`.
+- An entry is never before its own boot, whatever the slack. A line with no count that's just above a
+  new boot may be from either side of the reboot, unless `--reboot` declares it.
 - Boots that add up to more than 10,000 years, over all the logs, are refused.
 - A stamp's own offset, `Z`, `UTC` or `GMT` comes before `--zone`. Other abbreviations, such as
   `BST`, aren't read. `AM` and `PM` are.
@@ -43,6 +45,7 @@
 - A blank file has no entries. Any other file with no stamp is refused, as is a file named twice.
 - In an option, a log's folder may be left out if that's unambiguous, and LINE may be any line of
   the entry.
-- Entries come by their earliest time, and then by their log's place on the command line.
+- Entries come by their earliest time, and then by their log's place on the command line. Those with
+  no earliest time come first, and their logs may be in any order.
 - Messages keep their bytes, except that CR LF becomes LF, and ASCII control characters other than
   tabs are spelled out, as in `\x1b`.

@@ -66,16 +66,32 @@ lines or matches at fault), 2 for a bad option or file, and 3 if output was lost
 Logs are held in memory. Three million entries (156 MB) took about 3 s and 800 MB.
 
 ## What's proved, and what's tested
-Proved, for every input:
-- Given what each stamp may mean and the limits between entries, each range holds every time that
-  fits them, and both of its ends are possible. They're refused only if no history fits them
-  (src/solver.stet).
-- The merged sequence has every entry once, and each file's entries in order (src/timeline.stet).
-- That sequence is divided exactly where all above is before all below in other files, so entries
-  of different files whose ranges overlap always share a group (src/timeline.stet).
-- A log's entries cover the bytes that it holds, with no gap or overlap (src/logs.stet).
+Proved, for every input on which the code finishes:
+- **Ranges are exact.** Take as given what each wall-clock stamp may mean, each count since boot, the
+  slack and the matches. Then an entry's range holds every time that fits those and the order of the
+  lines, both of its ends are possible, and there are no ranges just when nothing fits
+  (src/graph.stet, on top of src/solver.stet). src/histories.stet says what it is to fit.
+- **Reboots.** A boot begins at a log's first count, at a declared reboot, and at a count that falls
+  by more than precision and slack explain, and nowhere else (src/boots.stet).
+- **Nothing is lost.** Unless a file is blank, its entries cover all of its bytes, with no gap or
+  overlap. An entry's lines leave out only line feeds, and a carriage return before one
+  (src/logs.stet). Its printed text has every one of those lines, whole and in order, with control
+  characters spelled out (src/report.stet).
+- **Order.** The merged sequence has every entry once, and each file's entries in order
+  (src/timeline.stet). Unless writing fails, each of its rows is handed over for printing once, in
+  that order (src/report.stet).
+- **Brackets.** That sequence is divided exactly where all above is before all below in other files,
+  so entries of different files whose ranges overlap always share a group (src/timeline.stet). A
+  bracket opens or closes, and a row stands outside one, only at such a division (src/report.stet).
 
-Only tested: reading stamps and options, which line begins an entry, zones, finding years and
-reboots, turning all of those into the solver's input, that the solver finishes, naming the matches
-that conflict, and printing the entries and each group's bracket. One test makes up true histories,
-logs them on three kinds of clock, and checks the printed timeline against the truth.
+Only tested:
+- reading stamps and options, which line begins an entry, and what a stamp means in its zone
+- finding years, and refusing a stamp that runs backward or that names a skipped time
+- that the solver finishes, and naming the matches that conflict
+- the header's notes, the wording of a range and of a bracket, and that no bracket is needless
+- the code that joins the proved parts, and that sends their text to standard output
+
+Two tests check the whole command on drawn incidents. One compares the timeline with the history
+that really happened. The other compares it, or the refusal, with a slow, plain model's
+(src/model.tests), using --near, --slack, undeclared reboots, damaged stamps, seven zones and
+evidence that's wrong. Its incidents last for hours, so longer logs are left to src/years.tests.
