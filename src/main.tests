@@ -411,6 +411,18 @@ test "a stamp that runs backward is compared with the latest one above it" with 
   expect refused([a], "--slack 1s").starts_with("1: a:3 is stamped 4s before a:1")
 }
 
+test "a message in a log of bare counts stays whole, though its lines begin with digits"
+    with scenarios {
+  line = each("0x7ffd12 in main", "10.0.0.1 refused", "2026-10-25 01:30:00 quoted")
+  a = "5000 crash\n{line}\n5002 next"
+  expect merged([a], "--uptime a --match a:1 2026-07-01T12:00:00Z") == """
+    # a:2: a stamp unlike the file's first, taken as part of the message above
+      2026-07-01 12:00:00.000000 .. 12:00:00.999999  a:1  5000 crash
+                                                          {line}
+      2026-07-01 12:00:01.000001 .. 12:00:03.999998  a:3  5002 next
+    """
+}
+
 // What follows makes up a true history, writes it down as three machines would, and checks the
 // printed timeline against the truth. It calls none of the program's own code.
 
