@@ -1,3 +1,5 @@
+import zone
+
 // Returns each entry as its first line's number and its lines, as in "1:a|b".
 fn entries_of(text: Str) -> List<Text> {
   log = parse("a", text.bytes)
@@ -37,4 +39,34 @@ test "each line is found in the entry that it's part of" {
   log = parse("a", "[1.0] a\n  b\n  c\n".repeat(1000).bytes)
   for line in 1..=3000 { expect log.entry_at(line) == (line - 1) / 3 }
   expect log.entry_at(each(0, 3001)) fails :unusable(_)
+}
+
+table stamp_in(format: Format) -> Str {
+  :dated      => "2026-10-25 01:30:00"
+  :yearless   => "Oct 25 01:30:00"
+  :kernel     => "[ 5000.25]"
+  :any_number => "5000.25"
+}
+
+test "digits that are only part of a word, an address or a time begin no entry" (
+  format: Format,
+  large: u32,
+  small: u8,
+) {
+  moment = Moment.from_seconds(large)
+  stamp = stamp_in(format)
+  for line in [
+    "0x{large.hex(8)} in main",
+    large.be_bytes().map(byte => "{byte}").join("."),
+    "{large}{Char('a' + small % 26)}{Char('A' + small / 26)} left",
+    "{large}ms",
+    "{large}_{small}",
+    "[{small}/{large}] building",
+    zone.format("%T", moment),
+    zone.format("%F", moment),
+    zone.format("[%d/%b/%Y]", moment),
+  ] {
+    log = parse("a", "{stamp}\n{line}\n{stamp}".bytes, format)
+    expect log.entries.map(entry => entry.line) == [1, 3]
+  }
 }
