@@ -40,7 +40,7 @@ pub fn parse(name: Str, take bytes: List<u8>, given_format: Format? = none) -> L
       entries[0].stamp = stamp  // Blank lines at the top aren't an entry of their own.
     } else if stamp is not none or entries.is_empty() {
       entries.push(Entry { start, line: line_count, stamp })
-    } else if stamps.detect(line) is not none {
+    } else if stamps.resembles_stamp(line, format) {
       foreign_lines.push(line_count)
     }
 

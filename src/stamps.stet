@@ -35,6 +35,12 @@ pub fn detect(line: [u8]) -> Format? {
   [Format.dated, :yearless, :kernel].first_where(format => parse(line, format) is not none)
 }
 
+// Says whether a line that has no stamp in its file's format might still be taken for an entry.
+pub fn resembles_stamp(line: [u8], format: Format?) -> Bool {
+  detect(line) is not none
+    or (format == :any_number and line is ['0'..='9', ..] | ['[', '0'..='9', ..])
+}
+
 pub fn parse(line: [u8], format: Format) -> Stamp? {
   // A power cut often leaves a run of NULs before the next line that's written.
   var reader = Reader { rest: line }
@@ -50,6 +56,7 @@ pub fn parse(line: [u8], format: Format) -> Stamp? {
       stamp = try reader.uptime()
       is_whole = stamp is :uptime(ticks) and ticks.unit == second
       if format == :kernel and (is_whole or not is_bracketed or not reader.eat("]")) { return none }
+      if format == :any_number and not reader.ends_count() { return none }
       stamp
     }
   }
@@ -72,6 +79,7 @@ pub fn parse_offset(text: [u8]) -> Int? {
 
 const byte_order_mark: [u8; 3] = [0xef, 0xbb, 0xbf]
 const digit_set = ascii_set("0123456789")
+const word_set = ascii_set_where(c => c is 'a'..='z' | 'A'..='Z' | '0'..='9' | '_')
 
 type Reader { rest: [u8] }
 
@@ -79,6 +87,9 @@ fn Reader.eat(edit self, prefix: [u8]) -> Bool {
   @rest = @rest.strip_prefix(prefix) else return false
   true
 }
+
+// Returns the word that comes next, which may be empty, and doesn't move past it.
+fn Reader.word(self) -> [u8] { @rest[..@rest.skip(0, word_set)] }
 
 // Like `eat`, but not if a letter or a digit comes next.
 fn Reader.eat_word(edit self, word: [u8]) -> Bool {
@@ -122,6 +133,12 @@ fn Reader.uptime(edit self) -> Stamp? {
 
   _ = @fraction(0, ".")
   :impossible
+}
+
+// Digits aren't a count if they run on, as in 0x7f, 250ms, 10.0.0.1 or 2026-10-25.
+fn Reader.ends_count(self) -> Bool {
+  if @rest is ['.' | ':' | '-', '0'..='9', ..] | ['/', ..] { return false }
+  @word() is "" | "s" | "sec" | "secs" | "seconds"
 }
 
 fn Reader.dated(edit self) -> Stamp? {

@@ -112,7 +112,7 @@ test "a stamp of the right shape may name no time" {
 
 test "seconds since boot" {
   expect parse("[   12.345678] up", :kernel) == :uptime(Ticks { micros: 12_345_678, unit: 1 })
-  expect parse(each("12 up", "[12] up", "12s", "12,5,up"), :any_number)
+  expect parse(each("12 up", "[12] up", "12s", "12sec", "12,5,up", "12: up", "12-up"), :any_number)
     == :uptime(Ticks { micros: 12 * second, unit: second })
 }
 
