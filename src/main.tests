@@ -423,6 +423,20 @@ test "a message in a log of bare counts stays whole, though its lines begin with
     """
 }
 
+test "an hour of one digit begins an entry" with scenarios {
+  a = "2026-06-30 23:59:00 0 [Note] up\n2026-07-01  0:05:00 0 [ERROR] down"
+  expect merged([a, "2026-07-01T00:00:00Z"], "--zone UTC") == """
+      2026-06-30 23:59:00.000000 .. 23:59:00.999999  a:1  2026-06-30 23:59:00 0 [Note] up
+      2026-07-01 00:00:00.000000 .. 00:00:00.999999  b:1  2026-07-01T00:00:00Z
+      2026-07-01 00:05:00.000000 .. 00:05:00.999999  a:2  2026-07-01  0:05:00 0 [ERROR] down
+    """
+}
+
+test "an afternoon isn't taken for a morning" with scenarios {
+  a = "2026-07-01 01:05:00{each(" PM, down", " PM|down", "PM down", " pm down")}"
+  expect merged([a], "--zone UTC") == "  2026-07-01 13:05:00.000000 .. 13:05:00.999999  a:1  {a}"
+}
+
 // What follows makes up a true history, writes it down as three machines would, and checks the
 // printed timeline against the truth. It calls none of the program's own code.
 
