@@ -437,6 +437,41 @@ test "an afternoon isn't taken for a morning" with scenarios {
   expect merged([a], "--zone UTC") == "  2026-07-01 13:05:00.000000 .. 13:05:00.999999  a:1  {a}"
 }
 
+table Padding | text: Str {
+  zero        | "0"
+  space       | " "
+  bare        | ""
+}
+
+table Marker | morning: Str | afternoon: Str {
+  absent     | ""           | ""
+  spaced     | " AM"        | " PM"
+  attached   | "AM"         | "PM"
+  narrow     | "\u{202f}AM" | "\u{202f}PM"
+  lower      | " am"        | " pm"
+  dotted     | " a.m."      | " p.m."
+}
+
+type Hour = Int where 0 <= it < 24
+
+test "however an hour is written, it's read right or the header warns of it" (
+  hour: Hour,
+  padding: Padding,
+  marker: Marker,
+  has_year: Bool,
+  separator: u8,
+) with scenarios {
+  shown = if marker == :absent { hour } else { (hour + 11) % 12 + 1 }
+  date = if has_year { "2026-07-01" } else { "Jul  1" }
+  clock = "{if shown < 10 { padding.text } else { "" }}{shown}:05:00"
+  half = if hour < 12 { marker.morning } else { marker.afternoon }
+  separators = " \t\r\n!\"#$%&'()*+,-./:;<=>?@[\\]^_`|~"
+  a = "{date} {clock}{half}{Char(separators[Int(separator) % separators.size])}down"
+  output = merged([a], "--zone UTC --year 2026")
+  is_warned = marker != :absent and output.starts_with("# a:1: the AM or PM after this stamp")
+  expect is_warned or output.starts_with("  2026-07-01 {hour.zero_pad(2)}:05:00.000000 ")
+}
+
 // What follows makes up a true history, writes it down as three machines would, and checks the
 // printed timeline against the truth. It calls none of the program's own code.
 
