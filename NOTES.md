@@ -36,7 +36,10 @@
   new boot may be from either side of the reboot, unless `--reboot` declares it.
 - Boots that add up to more than 10,000 years, over all the logs, are refused.
 - A stamp's own offset, `Z`, `UTC` or `GMT` comes before `--zone`. Other abbreviations, such as
-  `BST`, aren't read. `AM` and `PM` are.
+  `BST`, aren't read.
+- An hour may have one digit. `AM` and `PM` are read, and so are `am` and `pm` in a stamp with a
+  year. One that could begin the message, as in ` PM: suspend` or ` p.m.`, isn't read, and is noted
+  if it would change the time.
 - `--zone` refuses `UTC+2`, which POSIX reads backward, and a summer time rule with no dates. Named
   zones come from a database that's built in.
 - Text above a file's first stamp is one entry, and so is a line whose stamp names no time, such as

@@ -400,6 +400,7 @@ test "only what was inferred is noted" with scenarios {
   (log, options) = each(
     ("2026-10-25T01:30:00.000000Z\n".repeat(2), ""),
     ("Jan  1 00:00:00\nDec 31 23:59:59", "--zone UTC --year 2026 --slack 1s"),
+    ("2026-07-01 01:00:00 PMTU\n2026-07-01 13:00:00 PM: suspend", "--zone UTC"),
     ("[5.0]\n[1.0]", "--reboot a:2 --match a:2 2026-07-01T12:00:00Z --near a:1 a:2 1h"),
   )
 

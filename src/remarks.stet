@@ -69,6 +69,11 @@ fn about_stamps(source: Source, timing: Timing) -> List<Remark> {
       "no usable stamp, so only the surrounding evidence places this",
       at => source.log.entries[at].stamp is none | some(:impossible),
     ),
+    remark_on(
+      source,
+      "the AM or PM after this stamp is taken as part of the message, so it may be 12 hours off",
+      at => source.log.entries[at].stamp is some(:wall(wall)) and wall.has_unread_marker,
+    ),
     Remark {
       lines: source.log.foreign_lines,
       text: "a stamp unlike the file's first, taken as part of the message above",

@@ -19,7 +19,15 @@ pub fn Ticks.bounds(self, slack: Int) -> (Int, Int) {
 }
 
 // What a wall clock showed. `offset` is how far it was ahead of UTC, in microseconds.
-pub data Wall { year: Int?, month: Int, day: Int, time: Ticks, offset: Int? }
+pub data Wall {
+  year: Int?,
+  month: Int,
+  day: Int,
+  time: Ticks,
+  offset: Int?,
+  // An AM or PM follows that would change the time, but that was taken as part of the message.
+  has_unread_marker: Bool = false,
+}
 
 // An impossible stamp has the right shape, but names a time such as February 30.
 pub type Stamp = wall(Wall) | uptime(Ticks) | impossible
@@ -78,6 +86,7 @@ pub fn parse_offset(text: [u8]) -> Int? {
 }
 
 const byte_order_mark: [u8; 3] = [0xef, 0xbb, 0xbf]
+const narrow_space = "\u{202f}"
 const digit_set = ascii_set("0123456789")
 const word_set = ascii_set_where(c => c is 'a'..='z' | 'A'..='Z' | '0'..='9' | '_')
 
@@ -161,20 +170,50 @@ fn Reader.yearless(edit self) -> Stamp? {
 
 // Reads the time of day and any offset that follow a date.
 fn Reader.time_on(edit self, year: Int?, month: Int, day_of_month: Int) -> Stamp? {
-  hour = try @field("", 2)
+  _ = @eat(" ")  // An hour of one digit may be padded.
+  hour_digits = @digits()
+  if hour_digits.size > 2 { return none }
+  hour = try hour_digits.to_int()
   minute = try @field(":", 2)
   seconds = try @field(":", 2)
-  var ticks = @fraction((hour * 60 + minute) * 60 + seconds, ".,")
-  if @rest is [' ', 'A' | 'P', 'M'] | [' ', 'A' | 'P', 'M', ' ' | '\t' | '\r' | ']', ..] {
-    if @rest[1] == 'A' and hour == 12 { ticks.micros -= day / 2 }
-    if @rest[1] == 'P' and hour < 12 { ticks.micros += day / 2 }
-    @rest = @rest[3..]
+  var ticks = @fraction((hour * 60 + minute) * 60 + seconds, ".,"), has_unread_marker = false
+  if @marker(has_year: year is not none) is some(marker) {
+    if marker.is_clear {
+      ticks.micros += marker.shift(hour)
+      @rest = @rest[marker.size..]
+    } else {
+      has_unread_marker = marker.shift(hour) != 0
+    }
   }
 
   offset = @offset() catch BadOffset(_) { return :impossible }
   date = time.Date.of(year else any_leap_year, month, day_of_month)
   if date is none or hour > 23 or minute > 59 or seconds > 59 { return :impossible }
-  :wall(Wall { year, month, day: day_of_month, time: ticks, offset })
+  :wall(Wall { year, month, day: day_of_month, time: ticks, offset, has_unread_marker })
+}
+
+// An AM or a PM. It isn't clear if it could as well begin the message.
+data Marker { is_pm: Bool, size: Int, is_clear: Bool }
+
+fn Marker.shift(self, hour: Int) -> Int {
+  if @is_pm and hour < 12 { day / 2 } else if not @is_pm and hour == 12 { -day / 2 } else { 0 }
+}
+
+fn Reader.marker(self, has_year: Bool) -> Marker? {
+  var ahead = Reader { rest: @rest }
+  is_spaced = ahead.eat(" ")
+  _ = ahead.eat(narrow_space)
+  if ahead.rest is not ['A' | 'a' | 'P' | 'p', ..] { return none }
+
+  is_pm = ahead.rest[0] is 'P' | 'p'
+  is_dotted = ahead.rest is [_, '.', 'M' | 'm', ..]
+  is_upper = ahead.eat_word("AM") or ahead.eat_word("PM")
+  if not (is_dotted or is_upper or ahead.eat_word("am") or ahead.eat_word("pm")) { return none }
+
+  // The kernel's messages may begin with "PM:", and in a syslog "pm" would be the host's name.
+  is_ended = ahead.rest is [] | [' ' | '\t' | '\r' | ']' | ')' | ',' | ';' | '|', ..]
+  is_clear = not is_dotted and (not is_spaced or (is_ended and (is_upper or has_year)))
+  Marker { is_pm, size: @rest.size - ahead.rest.size, is_clear }
 }
 
 type BadOffset {}

@@ -40,7 +40,12 @@ test "twelve-hour clocks" {
   expect wall_of("Oct 25 12:00:00 PM").time.micros == 12 * hour
   expect wall_of("Oct 25 01:00:00 PM up").time.micros == 13 * hour
   expect wall_of(
-    each("Oct 25 01:00:00 PMTU", "Oct 25 01:00:00 PM: suspend", "Oct 25 01:00:00 PM-01 up")
+    each(
+      "Oct 25 01:00:00 PMTU",
+      "Oct 25 01:00:00 PM: suspend",
+      "Oct 25 01:00:00 PM-01 up",
+      "Oct 25 01:00:00 pm sshd",
+    )
   ).time.micros == hour
 }
 
