@@ -473,6 +473,12 @@ test "however an hour is written, it's read right or the header warns of it" (
   expect is_warned or output.starts_with("  2026-07-01 {hour.zero_pad(2)}:05:00.000000 ")
 }
 
+test "a message that begins like an offset doesn't move its entry" with scenarios {
+  a = "2026-07-01 13:00:00{each(" -1000ms drift", " -1200.50 EUR", " GMT_OFFSET=3", "-1234-INFO")}"
+  expect merged([a], "--zone Europe/London")
+    == "  2026-07-01 12:00:00.000000 .. 12:00:00.999999  a:1  {a}"
+}
+
 // What follows makes up a true history, writes it down as three machines would, and checks the
 // printed timeline against the truth. It calls none of the program's own code.
 
