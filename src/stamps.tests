@@ -99,6 +99,29 @@ test "the start of a message isn't taken for an offset" {
   ).offset is none
 }
 
+test "no number that's only the start of a word or a decimal is an offset" {
+  (sign, tail) = (each(" +", " -"), each("ms", "KB", "_000", ".50"))
+  for number in 0..10_000 {
+    expect wall_of("2026-10-25 01:30:00{sign}{number.zero_pad(4)}{tail}").offset is none
+  }
+}
+
+test "a field between hyphens is an offset only if some zone could have it" {
+  for number in 0..100_000 {
+    minutes = number / 100 * 60 + number % 100
+    is_likely = 1000 <= number <= 1400 and number % 100 is 0 | 15 | 30 | 45
+    offset: Int? = if is_likely { -minutes * 60 * second } else { none }
+    expect wall_of("2026-10-25 01:30:00-{number}-INFO").offset == offset
+  }
+}
+
+test "an offset is read before any separator" {
+  separator = each(" ", "\t", "\r", "]", "[1]", ",5,", ":10.0.0.1", "-INFO", "|", ". ")
+  (text, offset) =
+    each((" UTC", 0), ("Z", 0), (" -0500", -5 * hour), ("-05:00", -5 * hour), ("+01:00", hour))
+  expect wall_of("2026-10-25 01:30:00{text}{separator}").offset == offset
+}
+
 test "a stamp of the right shape may name no time" {
   line = each(
     "2026-02-29 01:30:00",
