@@ -36,7 +36,8 @@
   new boot may be from either side of the reboot, unless `--reboot` declares it.
 - Boots that add up to more than 10,000 years, over all the logs, are refused.
 - A stamp's own offset, `Z`, `UTC` or `GMT` comes before `--zone`. Other abbreviations, such as
-  `BST`, aren't read.
+  `BST`, aren't read. After a space or between hyphens, an offset needs its minutes, has to be whole
+  quarters of an hour up to 14 hours, and can't run on. So ` -03` and ` -1000ms` aren't offsets.
 - An hour may have one digit. `AM` and `PM` are read, and so are `am` and `pm` in a stamp with a
   year. One that could begin the message, as in ` PM: suspend` or ` p.m.`, isn't read, and is noted
   if it would change the time.

@@ -219,17 +219,34 @@ fn Reader.marker(self, has_year: Bool) -> Marker? {
 type BadOffset {}
 
 fn Reader.offset(edit self) -> Int? {
-  is_utc = @eat_word("Z") or @eat_word(" UTC") or @eat_word(" GMT")
-  if @rest is ['+' | '-', '0'..='9', ..] { return @signed_offset() else fail BadOffset {} }
-  if is_utc { return 0 }
+  if @eat_word("Z") { return 0 }
+  named: Int? = if @eat_name("UTC") or @eat_name("GMT") { 0 } else { none }
+  if @rest is ['+' | '-', '0'..='9', ..] {
+    is_field = @rest[0] == '-' and @rest.get(@rest.skip(1, digit_set)) == '-'
+    if is_field { return @likely_offset() else named }
+    return @signed_offset() else fail BadOffset {}
+  }
 
-  // After a space, a number may be the start of the message, so it has to look like a real zone's.
-  if not @eat(" ") { return none }
+  if named is none and @eat(" ") { @likely_offset() } else { named }
+}
+
+// Reads a space and a zone's name, unless that only begins a word such as GMT_OFFSET.
+fn Reader.eat_name(edit self, name: [u8]) -> Bool {
+  var ahead = Reader { rest: @rest }
+  if not ahead.eat(" ") or ahead.word() != name { return false }
+  @rest = @rest[1 + name.size..]
+  true
+}
+
+// After a space or between hyphens, a number may be the start of the message, so it has to stand
+// alone and look like a real zone's.
+fn Reader.likely_offset(edit self) -> Int? {
   size_before = @rest.size
   offset = try @signed_offset()
   has_minutes = size_before - @rest.size >= "+0100".size
+  runs_on = not @word().is_empty() or @rest is ['.', '0'..='9', ..]
   is_likely = offset.abs() <= 14 * 3600 * second and offset % (900 * second) == 0
-  if has_minutes and is_likely { offset } else { none }
+  if has_minutes and is_likely and not runs_on { offset } else { none }
 }
 
 // Reads +01, +0100 or +01:00.

@@ -112,6 +112,7 @@ test "a field between hyphens is an offset only if some zone could have it" {
     is_likely = 1000 <= number <= 1400 and number % 100 is 0 | 15 | 30 | 45
     offset: Int? = if is_likely { -minutes * 60 * second } else { none }
     expect wall_of("2026-10-25 01:30:00-{number}-INFO").offset == offset
+    expect wall_of("2026-10-25 01:30:00Z-{number}-INFO").offset == 0
   }
 }
 
