@@ -479,6 +479,16 @@ test "a message that begins like an offset doesn't move its entry" with scenario
     == "  2026-07-01 12:00:00.000000 .. 12:00:00.999999  a:1  {a}"
 }
 
+test "the first entry after a power cut isn't lost in the line that was cut off" with scenarios {
+  a = "2026-07-01T12:00:00Z cut of\u{0}\u{0}2026-07-01T13:00:00Z boot\n2026-07-01T13:00:01Z up"
+  expect merged([a, "2026-07-01T12:30:00Z"], "--match a:1 2026-07-01T13:00:00Z") == """
+      2026-07-01 12:00:00.000000 .. 12:00:00.999999  a:1  2026-07-01T12:00:00Z cut of
+      2026-07-01 12:30:00.000000 .. 12:30:00.999999  b:1  2026-07-01T12:30:00Z
+      2026-07-01 13:00:00.000000 .. 13:00:00.999999  a:1  \\x00\\x002026-07-01T13:00:00Z boot
+      2026-07-01 13:00:01.000000 .. 13:00:01.999999  a:2  2026-07-01T13:00:01Z up
+    """
+}
+
 // What follows makes up a true history, writes it down as three machines would, and checks the
 // printed timeline against the truth. It calls none of the program's own code.
 
