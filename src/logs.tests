@@ -70,3 +70,26 @@ test "digits that are only part of a word, an address or a time begin no entry" 
     expect log.entries.map(entry => entry.line) == [1, 3]
   }
 }
+
+test "wherever a power cut ends a log, what's written afterward keeps its entries" {
+  format = each(Format.all)
+  stamp = stamp_in(format)
+  written = "{stamp} a\r\n  b\n{stamp} c\n"
+  for cut in stamp.size..=written.size {
+    kept = written[..cut]
+    gap = "\u{0}".repeat(2 + cut % 3 * 2000)
+    before = parse("a", kept.bytes, format).entries
+    after = parse("a", "{gap}{written}".bytes, format).entries.map(entry => Entry {
+      ..entry,
+      start: entry.start + cut,
+      line: entry.line + kept.count("\n"),
+    })
+
+    expect parse("a", "{kept}{gap}{written}".bytes, format).entries == before + after
+  }
+}
+
+test "a lone NUL, or NULs with no stamp after them, begin no entry" {
+  line = each("[1.0] echo\u{0}[2.0]", "[1.0] a\u{0}\u{0}b", "[1.0] a\u{0}\u{0}")
+  expect entries_of("{line}\n[3.0]") == ["1:{line}", "2:[3.0]"]
+}
