@@ -47,6 +47,8 @@
   February 30 or a leap second. Only their neighbors and matches place them.
 - A line with another kind of stamp than its file's is part of the message above, and is noted.
   So, with `--uptime`, is a line whose digits run on, as in `0x7f`, `250ms` or `10.0.0.1`.
+- A stamp right after two or more NULs, as a power cut leaves, begins an entry even in the middle of a
+  line. LOG:LINE then means the last entry that begins on that line.
 - A blank file has no entries. Any other file with no stamp is refused, as is a file named twice.
 - In an option, a log's folder may be left out if that's unambiguous, and LINE may be any line of
   the entry.

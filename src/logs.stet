@@ -32,8 +32,8 @@ pub fn parse(name: Str, take bytes: List<u8>, given_format: Format? = none) -> L
   var entries = List<Entry>(), foreign_lines = List<Size>()
   var format = given_format, start: Size = 0, line_count: Size = 0
   while start < bytes.size {
-    line = bytes[start..][..bytes[start..].find_or_end('\n')]
-    line_count += 1
+    line = first_line(bytes[start..])
+    if start == 0 or bytes[start - 1] == '\n' { line_count += 1 }
     if format is none { format = stamps.detect(line) }
     stamp = if format is some(known) { stamps.parse(line, known) } else { none }
     if stamp is not none and entries.size == 1 and bytes[..start].trim().is_empty() {
@@ -44,7 +44,8 @@ pub fn parse(name: Str, take bytes: List<u8>, given_format: Format? = none) -> L
       foreign_lines.push(line_count)
     }
 
-    start = min(start + line.size + 1, bytes.size)  // The last line may have no line break.
+    start += line.size
+    if bytes.get(start) == '\n' { start += 1 }
   }
 
   if entries is [only] and only.stamp is none {
@@ -56,6 +57,23 @@ pub fn parse(name: Str, take bytes: List<u8>, given_format: Format? = none) -> L
   }
 
   LogFile { name, entries, line_count, foreign_lines, bytes }
+}
+
+const nul = ascii_set("\u{0}")
+const line_ends = ascii_set("\n\u{0}")
+
+// A power cut can leave half a line and then a run of NULs, so that ends a line as a line feed
+// does.
+fn first_line(text: [u8]) -> [u8] {
+  claim result.size <= text.size
+  claim result.size > 0 or text.size == 0 or text[0] == '\n'
+
+  var end = text.skip(0, nul)
+  loop {
+    end += text[end..].find_in(line_ends) else return text
+    if text[end] == '\n' or text.get(end + 1) == 0 { return text[..end] }
+    end += 1
+  }
 }
 
 // Returns an entry's lines, without their line breaks.
