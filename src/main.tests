@@ -489,6 +489,19 @@ test "the first entry after a power cut isn't lost in the line that was cut off"
     """
 }
 
+test "a fall that slack explains doesn't move an entry by a year" with scenarios {
+  (log, slack, range) = each(
+    ("Jan  2 00:00:00\nDec 31 23:00:00", "2d", "2025-12-31 00:00:00.000000 .. 2026-01-02 23:00:00"),
+    (
+      "Aug 10 00:00:00\nJul  1 00:00:00",
+      "30d",
+      "2026-07-11 00:00:00.000000 .. 2026-07-31 00:00:00",
+    ),
+  )
+
+  expect merged([log], "--zone UTC --year 2026 --slack {slack}").contains("{range}.999999  a:2")
+}
+
 // What follows makes up a true history, writes it down as three machines would, and checks the
 // printed timeline against the truth. It calls none of the program's own code.
 
