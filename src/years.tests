@@ -81,3 +81,25 @@ test "bounds on entries that are years apart settle the year together" {
   latest = noon_on(2026, 6, 1) else panic("a valid date")
   expect infer(Source { log }, List.filled(10, Span { earliest, latest })) == :settled(2021)
 }
+
+type Hours = Int where 0 <= it <= 60 * 24
+type Percent = Int where -100 <= it <= 100
+
+test "stamps that are off by no more than the slack are read in their true years" (
+  start_hour: u16,
+  slack_hours: Hours,
+  steps: List<(Hours, Percent)>,
+) {
+  var now = Moment.epoch() + Int(start_hour) * 1h
+  written = steps.map(((pause, error)) => {
+    now += pause * 1h
+    (now, now + slack_hours * 1h * error / 100)
+  })
+
+  (_, first) = written.first() else return
+  text = written.map(((_, shown)) => zone.format("%b %e %TZ\n", shown)).join("")
+  source = Source { log: logs.parse("a", text.bytes), slack: (slack_hours * 1h).micros() }
+  for at, readings in clocks.read_log(source, time.date(first).year) {
+    expect readings.first.earliest <= written[at].0.micros() <= readings.first.latest
+  }
+}
