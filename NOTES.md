@@ -10,8 +10,8 @@
   includes a stamp that runs backward outside a repeated hour, and a time that the zone skipped.
 - **How long can a log with no years be silent?** A date that falls by more than 31 days, counted
   as in a leap year, begins the next year. A smaller fall is out of order, and December 31 right
-  after January 1 is the day before. Otherwise the year stays, so a silence of a year or more isn't
-  seen.
+  after January 1 is the day before. Twice the slack, in whole days, is added to both limits, up to
+  half a year. Otherwise the year stays, so a silence of a year or more isn't seen.
 - **What about a reboot after which the count doesn't fall,** or falls by less than slack explains?
   It isn't seen, and has to be declared with `--reboot`.
 

@@ -12,7 +12,7 @@ pub fn read_log(source: Source, first_year: Int?) -> List<Readings> {
   claim if succeeds { result.size == source.log.entries.size }
 
   var readings = List<Readings>()
-  for at, count in years.count_from_first(source.log) {
+  for at, count in years.count_from_first(source) {
     readings.push(read_entry(source, at, first_year.map(year => year + count)))
   }
 

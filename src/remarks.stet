@@ -18,7 +18,7 @@ pub fn about(source: Source, timing: Timing) -> List<Text> {
 }
 
 fn about_years(source: Source, timing: Timing) -> List<Remark> {
-  counts = years.count_from_first(source.log)
+  counts = years.count_from_first(source)
   verdict = match timing.first_year {
     some(year) => "the matches put the first stamp in {year}"
     none => "nothing settles the year, so this log's stamps aren't used. Give --year or --match"

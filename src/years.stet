@@ -1,7 +1,6 @@
 // Works out the years of a log whose stamps have none.
 import time
 import ./clocks
-import ./logs { LogFile }
 import ./sources { Source }
 import ./spans { Span }
 import ./stamps
@@ -9,10 +8,16 @@ import ./stamps
 // A date that steps back by up to this many days is out of order, and not most of a year later.
 const max_days_out_of_order = 31
 
+const days_in_year = 366
+
 // Returns, for each entry, how many years after the first entry's its year is.
-pub fn count_from_first(log: LogFile) -> List<Int> {
+pub fn count_from_first(source: Source) -> List<Int> {
+  // Both stamps of a step may be off. But past half a year, the other direction is the nearer.
+  slack_days = 2 * source.slack / stamps.day
+  max_fall = min(max_days_out_of_order + slack_days, days_in_year / 2)
+  max_fall_over_new_year = min(1 + slack_days, days_in_year / 2 - 1)
   var years = 0, previous: Int? = none
-  log.entries.map(entry => {
+  source.log.entries.map(entry => {
     some(:wall(wall)) = entry.stamp else return years
     if wall.year is not none { return years }
 
@@ -20,10 +25,10 @@ pub fn count_from_first(log: LogFile) -> List<Int> {
       time.Date.of(stamps.any_leap_year, wall.month, wall.day) else panic("a stamp's date exists")
     today = date.day_of_year()
     step = today - (previous else today)
-    if step < -max_days_out_of_order { years += 1 }
+    if step < -max_fall { years += 1 }
 
-    // A line of December 31 was written late, after one of January 1.
-    if step == 365 { years -= 1 }
+    // A line of December was written late, after one of January.
+    if days_in_year - step <= max_fall_over_new_year { years -= 1 }
     previous = today
     years
   })
@@ -38,7 +43,7 @@ pub fn infer(source: Source, ranges: [Span]) -> Verdict {
     .filled_by(ranges.size, at => Size(at))
     .filter(at => source.log.entries[at].stamp is some(:wall(_)))
   anchor = stamped.min_by(at => ranges[at].latest - ranges[at].earliest) else return :open
-  counts = count_from_first(source.log)
+  counts = count_from_first(source)
   (lowest, highest) = years_to_try(source, stamped, ranges, counts) else return :open
   var candidates = List.filled_by(max(highest - lowest + 1, 0), at => lowest + at)
   candidates.retain(year => fits(source, anchor, year + counts[anchor], ranges[anchor]))

@@ -2,7 +2,8 @@ import zone { Zone }
 import ./logs
 
 fn counts_of(dates: [Str]) -> List<Int> {
-  count_from_first(logs.parse("a", dates.map(date => "{date} 12:00:00").join("\n").bytes))
+  log = logs.parse("a", dates.map(date => "{date} 12:00:00").join("\n").bytes)
+  count_from_first(Source { log })
 }
 
 test "a fall of more than 31 days begins a year" {
