@@ -502,6 +502,16 @@ test "a fall that slack explains doesn't move an entry by a year" with scenarios
   expect merged([log], "--zone UTC --year 2026 --slack {slack}").contains("{range}.999999  a:2")
 }
 
+test "a log that's named for the time when it began can be matched" with scenarios {
+  scenarios.run(main, autostart: false, () => {
+    name = "2026-07-01T11:00:00Z.log"
+    scenarios.write_file(name, "[1.0] up")
+    outcome = run_command("{name} --match {name}:1 2026-07-01T12:00:00Z")
+    expect (outcome.exit_code, outcome.stderr) == (0, "")
+    expect outcome.stdout.contains("2026-07-01 12:00:00.000000 .. 12:00:00.999999  {name}:1")
+  })
+}
+
 // What follows makes up a true history, writes it down as three machines would, and checks the
 // printed timeline against the truth. It calls none of the program's own code.
 
