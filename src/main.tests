@@ -512,6 +512,22 @@ test "a log that's named for the time when it began can be matched" with scenari
   })
 }
 
+test "every option can name a log, whatever it's called" with scenarios {
+  start = each("kern", "7", "a=b", "a:1", "2026-07-01", "2026-07-01T11:00:00+02:00")
+  name = "{start}{each("", ".log", ":30", "T11:00")}"
+  file = "{each("", "./")}{name}"
+  scenarios.run(main, autostart: false, () => {
+    scenarios.write_file(name, "5 up\n".repeat(10))
+    outcome = run_command(
+      "--uptime {name} {file} --zone {name}=UTC --year {name}=2026 --slack {name}=1s "
+        + "--reboot {name}:10 --match {name}:10 2026-07-01T12:00:00Z --near {name}:1 {name}:10 1h"
+    )
+
+    expect (outcome.exit_code, outcome.stderr) == (0, "")
+    expect outcome.stdout.contains("2026-07-01 12:00:00.000000 .. 12:00:00.999999  {file}:10")
+  })
+}
+
 // What follows makes up a true history, writes it down as three machines would, and checks the
 // printed timeline against the truth. It calls none of the program's own code.
 
