@@ -27,7 +27,10 @@ fn parse_event(given: [Source], text: Str) -> Event {
     })
   }
 
-  if stamps.parse(text, :dated) is none and sources.find_entry(given, text) is some((log, entry)) {
+  // A time that lacks its offset also ends in a colon and a number, but it names no log.
+  is_bad_time = stamps.parse(text, :dated) is not none
+    and not given.any(source => source.log.name.ends_with(text.cut_last(':').0))
+  if not is_bad_time and sources.find_entry(given, text) is some((log, entry)) {
     return :entry(log, entry)
   }
 
