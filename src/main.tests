@@ -528,6 +528,11 @@ test "every option can name a log, whatever it's called" with scenarios {
   })
 }
 
+test "an empty log may have a byte-order mark" with scenarios {
+  expect merged(["\u{feff}", "2026-07-01T12:00:00Z"])
+    == "  2026-07-01 12:00:00.000000 .. 12:00:00.999999  b:1  2026-07-01T12:00:00Z"
+}
+
 // What follows makes up a true history, writes it down as three machines would, and checks the
 // printed timeline against the truth. It calls none of the program's own code.
 
