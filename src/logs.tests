@@ -93,3 +93,20 @@ test "a lone NUL, or NULs with no stamp after them, begin no entry" {
   line = each("[1.0] echo\u{0}[2.0]", "[1.0] a\u{0}\u{0}b", "[1.0] a\u{0}\u{0}")
   expect entries_of("{line}\n[3.0]") == ["1:{line}", "2:[3.0]"]
 }
+
+table Line | text: Str {
+  empty    | "\n"
+  blank    | " \r\n"
+  message  | "a\n"
+  stamped  | "[1.0] a\n"
+}
+
+test "a byte-order mark changes no entry, and no refusal" (lines: List<Line>) {
+  text = lines.map(line => line.text).join("")
+  outcomes = ["", "\u{feff}"].map(mark => {
+    log = parse("a", "{mark}{text}".bytes) catch _ { return none }
+    some(log.entries.map(entry => (entry.line, entry.stamp)))
+  })
+
+  expect outcomes[0] == outcomes[1]
+}
