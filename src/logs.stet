@@ -26,8 +26,12 @@ spec fn divides(entries: [Entry], size: Int) -> Bool {
 
 // Unless a format is given, the file's first stamp decides it.
 pub fn parse(name: Str, take bytes: List<u8>, given_format: Format? = none) -> LogFile {
-  // Nothing of the file is lost, unless it's blank.
-  claim if succeeds { result.bytes == old bytes or (old bytes).trim().is_empty() }
+  // Nothing of the file is lost, unless it's blank after any byte-order mark.
+  claim if succeeds {
+    result.bytes == old bytes
+      or (old bytes).trim().is_empty()
+      or ((old bytes) is [0xef, 0xbb, 0xbf, ..] and (old bytes)[3..].trim().is_empty())
+  }
 
   var entries = List<Entry>(), foreign_lines = List<Size>()
   var format = given_format, start: Size = 0, line_count: Size = 0
@@ -36,7 +40,7 @@ pub fn parse(name: Str, take bytes: List<u8>, given_format: Format? = none) -> L
     if start == 0 or bytes[start - 1] == '\n' { line_count += 1 }
     if format is none { format = stamps.detect(line) }
     stamp = if format is some(known) { stamps.parse(line, known) } else { none }
-    if stamp is not none and entries.size == 1 and bytes[..start].trim().is_empty() {
+    if stamp is not none and entries.size == 1 and is_blank(bytes[..start]) {
       entries[0].stamp = stamp  // Blank lines at the top aren't an entry of their own.
     } else if stamp is not none or entries.is_empty() {
       entries.push(Entry { start, line: line_count, stamp })
@@ -49,7 +53,7 @@ pub fn parse(name: Str, take bytes: List<u8>, given_format: Format? = none) -> L
   }
 
   if entries is [only] and only.stamp is none {
-    if bytes.trim().is_empty() {
+    if is_blank(bytes) {
       return LogFile { name, entries: [], line_count: 0, foreign_lines, bytes: [] }
     }
 
@@ -57,6 +61,10 @@ pub fn parse(name: Str, take bytes: List<u8>, given_format: Format? = none) -> L
   }
 
   LogFile { name, entries, line_count, foreign_lines, bytes }
+}
+
+fn is_blank(text: [u8]) -> Bool {
+  (text.strip_prefix(stamps.byte_order_mark) else text).trim().is_empty()
 }
 
 const nul = ascii_set("\u{0}")

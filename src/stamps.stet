@@ -85,7 +85,7 @@ pub fn parse_offset(text: [u8]) -> Int? {
   if reader.rest.is_empty() { offset } else { none }
 }
 
-const byte_order_mark: [u8; 3] = [0xef, 0xbb, 0xbf]
+pub const byte_order_mark: [u8; 3] = [0xef, 0xbb, 0xbf]
 const narrow_space = "\u{202f}"
 const digit_set = ascii_set("0123456789")
 const word_set = ascii_set_where(c => c is 'a'..='z' | 'A'..='Z' | '0'..='9' | '_')
