@@ -21,6 +21,14 @@ pub fn merge(logs: [List<Span>]) -> List<Row> {
   // A log's entries keep their order, and so none appears twice.
   claim keeps_log_order(result)
 
+  // Each log that has entries left waits here, with the earliest time of its next one.
+  var waiting = Heap<(Int, Size)>()
+  for log, ranges in logs {
+    invariant every done in 0..log { logs[done].size == 0 or is_waiting(waiting.items(), done) }
+
+    if ranges.first() is some(first) { waiting.push((first.earliest, log), (a, b) => a < b) }
+  }
+
   var rows = List<Row>(), taken: List<Size> = List.filled(logs.size, 0)
   loop {
     invariant every row in rows { is_entry_of(logs, row) and row.entry < taken[row.log] }
@@ -28,9 +36,16 @@ pub fn merge(logs: [List<Span>]) -> List<Row> {
       every entry in 0..taken[log] { appears(rows, log, entry) }
     }
 
-    row = next_row(logs, taken) else return rows
-    rows.push(row)
-    taken[row.log] += 1
+    invariant every log in 0..logs.size {
+      taken[log] >= logs[log].size or is_waiting(waiting.items(), log)
+    }
+
+    (_, log) = waiting.pop((a, b) => a < b) else return rows
+    rows.push(Row { log, entry: taken[log], range: logs[log][taken[log]] })
+    taken[log] += 1
+    if logs[log].get(taken[log]) is some(next) {
+      waiting.push((next.earliest, log), (a, b) => a < b)
+    }
   }
 }
 
@@ -50,22 +65,8 @@ spec fn keeps_log_order(rows: [Row]) -> Bool {
   }
 }
 
-// Of the next entry of each log, returns the one that can have been earliest.
-fn next_row(logs: [List<Span>], taken: [Size]) -> Row? {
-  require taken.size == logs.size
-  claim if result is some(row) { is_entry_of(logs, row) and row.entry == taken[row.log] }
-  claim if result is none {
-    every log in 0..logs.size { taken[log] >= logs[log].size }
-  }
-
-  var best: Row? = none
-  for log, ranges in logs {
-    range = ranges.get(taken[log]) else continue
-    if best is some(leader) and leader.range.earliest <= range.earliest { continue }
-    best = Row { log, entry: taken[log], range }
-  }
-
-  best
+spec fn is_waiting(waiting: [(Int, Size)], log: Int) -> Bool {
+  any item in waiting { item.1 == log }
 }
 
 pub fn group(rows: [Row]) -> List<Group> {
