@@ -1,17 +1,27 @@
 # Notes
 
 ## Open questions about the spec
-- **How far can a clock be trusted?** Stamps are taken as right to their last digit, and lines as in
-  true order, unless `--slack` says otherwise. So even a small step back inside a repeated hour is
-  taken as the clocks going back, and in a count of seconds as a reboot. The output notes both.
-  Such a reboot counts as much as a declared one, so an unexplained step back from 5000 s puts the
-  next entry at least that long after it.
+- **How far can a clock be trusted?** Stamps are taken as right to their last digit, unless `--slack`
+  says otherwise, and lines are always taken as in true order. So even a small step back inside a
+  repeated hour is taken as the clocks going back, and in a count of seconds as a reboot. The output
+  notes both. Such a reboot counts as much as a declared one, so an unexplained step back from
+  5000 s puts the next entry at least that long after it.
 - **Should contradictory evidence still give a timeline?** It's refused, with the cause. That
   includes a stamp that runs backward outside a repeated hour, and a time that the zone skipped.
 - **How long can a log with no years be silent?** A date that falls by more than 31 days, counted
   as in a leap year, begins the next year. A smaller fall is out of order, and December 31 right
   after January 1 is the day before. Twice the slack, in whole days, is added to both limits, up to
-  half a year. Otherwise the year stays, so a silence of a year or more isn't seen.
+  half a year. Otherwise the year stays, so a silence of a year or more isn't seen, and a match
+  that shows one is refused. A clock that restarts at January 1 moves all that follows to the next
+  year, with a note. The alternative is an option that gives the year at any line.
+- **Should a log whose year is open be checked?** It isn't, so a stamp that runs backward, or a match
+  of July 1 with March 5, passes until a year is given. The alternative is to try every year.
+- **Should the user be able to give a log's stamp format?** Each line is read by itself, and some can
+  be read two ways. ` -1000 credits` after a stamp is taken as an offset, and with `--uptime` the line
+  `404 Not Found` as a count. A stamp that's indented, colored or has no seconds is taken as part of
+  the message above. None of those gets a note of its own. `BST` doesn't settle a repeated hour.
+- **Should Unicode's control characters be spelled out?** Only ASCII's are, since a log needn't be
+  UTF-8. A terminal that obeys U+009B would let a message overwrite a bracket.
 - **What about a reboot after which the count doesn't fall,** or falls by less than slack explains?
   It isn't seen, and has to be declared with `--reboot`.
 
@@ -23,7 +33,8 @@
 4. A range is no wider than the evidence makes it, so a repeated hour that is settled is resolved.
    The exception is a log whose year is open, whose stamps aren't used or checked at all.
 5. Entries from different files whose ranges overlap are never shown as certainly ordered.
-6. Evidence that contradicts itself is refused, and never turned into a timeline.
+6. Evidence that contradicts itself is refused, and never turned into a timeline. Rule 4's
+   exception holds here too.
 
 ## Other rules
 - A zone or a year is never guessed, from this machine or from the other logs' dates. A local time

@@ -53,10 +53,10 @@ is for all the logs. An EVENT is `LOG:LINE`, or a time such as `2026-10-25T01:30
 | Option | What it says |
 |-|-|
 | `--zone [LOG=]ZONE` | The zone of stamps with no offset: `Europe/London`, `+02:00` or `GMT0BST,M3.5.0/1,M10.5.0`. |
-| `--year [LOG=]YEAR` | The year of the first stamp, if it has none. A match can settle it instead. |
+| `--year [LOG=]YEAR` | The year of the first usable stamp, if it has none. A match can settle it instead. |
 | `--match EVENT EVENT` | These are two records of one instant. One match dates a whole boot. |
 | `--near EVENT EVENT 5s` | These were at most 5 s apart, in either order. |
-| `--slack [LOG=]2s` | Each stamp may be off by 2 s. **Without it, clocks are taken to be right,** so use it for skew, drift and lines written slightly out of order. |
+| `--slack [LOG=]2s` | Each stamp may be off by 2 s. **Without it, clocks are taken to be right,** so use it for skew and drift. For lines written slightly out of order, give at least the largest step back. |
 | `--uptime LOG` | This log's lines begin with a bare count of seconds since boot. |
 | `--reboot LOG:LINE` | This entry is the first after a reboot. Needed where the count doesn't fall. |
 
@@ -88,8 +88,9 @@ Only tested:
 - reading stamps and options, which line begins an entry, and what a stamp means in its zone
 - finding years, and refusing a stamp that runs backward or that names a skipped time
 - that the solver finishes, and naming the matches that conflict
-- the header's notes, the wording of a range and of a bracket, and that no bracket is needless
-- the code that joins the proved parts, and that sends their text to standard output
+- that rows come by their earliest time, and that no bracket is needless
+- the header's notes, a bracket's wording, and each row's label: its `|`, its range and its place
+- the code that joins the proved parts, and that a row which is handed over really is printed
 
 Two tests check the whole command on drawn incidents. One compares the timeline with the history
 that really happened. The other compares it, or the refusal, with a slow, plain model's

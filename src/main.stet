@@ -15,7 +15,7 @@ import ./stamps { Format }
 data Options {
   files: List<cli.File>,
   zones: List<Text>,  // the zone of local times: Europe/London, +02:00 or a POSIX TZ rule
-  years: List<Text>,  // the year of the first entry, where the stamps have none
+  years: List<Text>,  // the year of the first usable stamp, if it has none
   slacks: List<Text>,  // how far each stamp may be off, such as 2s
   same: List<(Text, Text)>,  // two records of one instant
   near: List<(Text, Text, Text)>,  // two events that were at most LENGTH apart

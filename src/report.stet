@@ -141,11 +141,11 @@ fn time_text(instant: Instant) -> Text {
   "{clock}.{(micros % stamps.second).zero_pad(6)}"
 }
 
-// Control characters are spelled out, since on a terminal they could overwrite the brackets.
+// ASCII's control characters are spelled out, since on a terminal they could overwrite a bracket.
 fn line(label: [u8], message: [u8]) -> List<u8> {
   claim result == printed(label, message)
 
-  // No message can end its line early, or move a terminal's cursor.
+  // No message can print a line feed, a carriage return or an escape.
   claim every byte in result[..result.size - 1] { byte >= ' ' or byte == '\t' }
 
   var text = concat([label, message])
