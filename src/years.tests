@@ -27,6 +27,12 @@ test "a fall is seen across a date that doesn't exist" {
   expect counts_of(["Dec 31", "Feb 30", "Mar  1"]) == [0, 0, 1]
 }
 
+test "slack explains a fall across New Year though the year has no February 29" {
+  text = "Jan  1 16:00:00Z\nJan  1 22:00:00Z\nMar  3 00:00:00Z\nNov  3 16:23:24Z"
+  source = Source { log: logs.parse("a", text.bytes), slack: 1439h.micros() }
+  expect count_from_first(source) == [0, 0, 0, -1]
+}
+
 fn noon_on(year: Int, month: Int, day: Int) -> Int? {
   (try time.Date.of(year, month, day)).start_of_day().micros() + stamps.day / 2
 }
