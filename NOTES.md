@@ -10,10 +10,10 @@
   includes a stamp that runs backward outside a repeated hour, and a time that the zone skipped.
 - **How long can a log with no years be silent?** A date that falls by more than 31 days, counted
   as in a leap year, begins the next year. A smaller fall is out of order, and December 31 right
-  after January 1 is the day before. Twice the slack, in whole days, is added to both limits, up to
-  half a year. Otherwise the year stays, so a silence of a year or more isn't seen, and a match
-  that shows one is refused. A clock that restarts at January 1 moves all that follows to the next
-  year, with a note. The alternative is an option that gives the year at any line.
+  after January 1 is the day before. A slack of 12 hours or more widens both limits by twice itself
+  and two days, up to half a year. Otherwise the year stays, so a silence of a year or more isn't
+  seen, and a match that shows one is refused. A clock that restarts at January 1 moves all that
+  follows to the next year, with a note. The alternative is an option that gives the year at any line.
 - **Should a log whose year is open be checked?** It isn't, so a stamp that runs backward, or a match
   of July 1 with March 5, passes until a year is given. The alternative is to try every year.
 - **Should the user be able to give a log's stamp format?** Each line is read by itself, and some can

@@ -73,6 +73,7 @@ const line_ends = ascii_set("\n\u{0}")
 // A power cut can leave half a line and then a run of NULs, so that ends a line as a line feed
 // does.
 fn first_line(text: [u8]) -> [u8] {
+  // So `parse` stays inside the file, and always moves on.
   claim result.size <= text.size
   claim result.size > 0 or text.size == 0 or text[0] == '\n'
 

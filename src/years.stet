@@ -12,8 +12,11 @@ const days_in_year = 366
 
 // Returns, for each entry, how many years after the first entry's its year is.
 pub fn count_from_first(source: Source) -> List<Int> {
-  // Both stamps of a step may be off. But past half a year, the other direction is the nearer.
-  slack_days = 2 * source.slack / stamps.day
+  // Both stamps of a step may be off, and a leap day and a change of the clocks can each add a day.
+  whole_days = 2 * source.slack / stamps.day
+  slack_days = if whole_days > 0 { whole_days + 2 } else { 0 }
+
+  // Past half a year, the other direction is the nearer.
   max_fall = min(max_days_out_of_order + slack_days, days_in_year / 2)
   max_fall_over_new_year = min(1 + slack_days, days_in_year / 2 - 1)
   var years = 0, previous: Int? = none
