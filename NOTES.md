@@ -1,29 +1,7 @@
 # Notes
 
 ## Open questions about the spec
-- **How far can a clock be trusted?** Stamps are taken as right to their last digit, unless `--slack`
-  says otherwise, and lines are always taken as in true order. So even a small step back inside a
-  repeated hour is taken as the clocks going back, and in a count of seconds as a reboot. The output
-  notes both. Such a reboot counts as much as a declared one, so an unexplained step back from
-  5000 s puts the next entry at least that long after it.
-- **Should contradictory evidence still give a timeline?** It's refused, with the cause. That
-  includes a stamp that runs backward outside a repeated hour, and a time that the zone skipped.
-- **How long can a log with no years be silent?** A date that falls by more than 31 days, counted
-  as in a leap year, begins the next year. A smaller fall is out of order, and December 31 right
-  after January 1 is the day before. A slack of 12 hours or more widens both limits by twice itself
-  and two days, up to half a year. Otherwise the year stays, so a silence of a year or more isn't
-  seen, and a match that shows one is refused. A clock that restarts at January 1 moves all that
-  follows to the next year, with a note. The alternative is an option that gives the year at any line.
-- **Should a log whose year is open be checked?** It isn't, so a stamp that runs backward, or a match
-  of July 1 with March 5, passes until a year is given. The alternative is to try every year.
-- **Should the user be able to give a log's stamp format?** Each line is read by itself, and some can
-  be read two ways. ` -1000 credits` after a stamp is taken as an offset, and with `--uptime` the line
-  `404 Not Found` as a count. A stamp that's indented, colored or has no seconds is taken as part of
-  the message above. None of those gets a note of its own. `BST` doesn't settle a repeated hour.
-- **Should Unicode's control characters be spelled out?** Only ASCII's are, since a log needn't be
-  UTF-8. A terminal that obeys U+009B would let a message overwrite a bracket.
-- **What about a reboot after which the count doesn't fall,** or falls by less than slack explains?
-  It isn't seen, and has to be declared with `--reboot`.
+None.
 
 ## Rules that must always hold
 1. Every entry appears once, with all of its lines together.
@@ -37,6 +15,24 @@
    exception holds here too.
 
 ## Other rules
+- Stamps are taken as right to their last digit, unless `--slack` says otherwise, and lines are always
+  taken as in true order. So a step back inside a repeated hour is taken as the clocks going back,
+  and in a count of seconds as a reboot. The output notes both. Such a reboot counts as much as a
+  declared one, so a fall from 5000 s to 100 s puts the next entry at least 100 s later.
+- A reboot after which the count doesn't fall, or falls by less than slack explains, isn't seen. It
+  has to be declared with `--reboot`.
+- The contradictions that are refused include a stamp that runs backward outside a repeated hour, and
+  a time that the zone skipped.
+- In a log with no years, a date that falls by more than 31 days, counted as in a leap year, begins
+  the next year. A smaller fall is out of order, and December 31 right after January 1 is the day
+  before. A slack of 12 hours or more widens both limits by twice itself and two days, up to half a
+  year. Otherwise the year stays, so a silence of a year or more isn't seen, and a match that shows
+  one is refused. A clock that restarts at January 1 moves all that follows to the next year, with a
+  note.
+- A log whose year is open isn't checked, so a stamp that runs backward, or a match of July 1 with
+  March 5, passes until a year is given.
+- Each line is read by itself. ` -1000 credits` after a stamp is an offset, and with `--uptime` the
+  line `404 Not Found` is a count. Neither gets a note of its own.
 - A zone or a year is never guessed, from this machine or from the other logs' dates. A local time
   with no zone is refused. An open year or an undated boot gives ranges with `?`.
 - Matches settle a year only if they bound a stamped entry of the log from below and one from above,

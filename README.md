@@ -63,7 +63,16 @@ is for all the logs. An EVENT is `LOG:LINE`, or a time such as `2026-10-25T01:30
 It exits with 0 when it has written the timeline, 1 if the evidence contradicts itself (it names the
 lines or matches at fault), 2 for a bad option or file, and 3 if output was lost.
 
-Logs are held in memory. Three million entries (156 MB) took about 3 s and 800 MB.
+## Limits
+- Clocks are trusted to their last digit, unless you give `--slack`. Evidence that contradicts itself
+  is refused, and gives no timeline.
+- In a log with no years, a silence of a year or more isn't seen, and a match that shows one is
+  refused.
+- A log whose year is open isn't checked, so a stamp that runs backward or a wrong match passes.
+- A reboot whose count doesn't fall isn't seen. Declare it with `--reboot`.
+- ` -1000 credits` after a stamp is read as an offset, and with `--uptime` the line `404 Not Found` is
+  read as a count.
+- Logs are held in memory. Three million entries (156 MB) took about 3 s and 800 MB.
 
 ## What's proved, and what's tested
 Proved, for every input on which the code finishes:
