@@ -7,6 +7,11 @@ import ./stamps { Ticks }
 pub fn find(source: Source) -> Set<Size> {
   claim are_starts_of(source, result)
 
+  // Jitter never makes up a reboot.
+  claim if succeeds {
+    every start in result { is_beyond_doubt(source, result, start) }
+  }
+
   var starts = Set<Size>(), reached = 0
   spec var current = 0
   spec var highest = 0
@@ -59,6 +64,16 @@ spec fn begins_boot(source: Source, starts: Set<Size>, at: Int) -> Bool {
   not has_count_above(source, at) or source.reboots.has(at) or any above in 0..at {
     count_at(source, above) is some(earlier)
       and earlier.micros - count.micros >= count.unit + 2 * source.slack
+      and every between in above + 1..at { not starts.has(between) }
+  }
+}
+
+// A boot is the log's first, is declared, or begins over a second below a count of the boot before.
+spec fn is_beyond_doubt(source: Source, starts: Set<Size>, at: Int) -> Bool {
+  count = count_at(source, at) else return false
+  not has_count_above(source, at) or source.reboots.has(at) or any above in 0..at {
+    count_at(source, above) is some(earlier)
+      and earlier.micros - count.micros > 1_000_000
       and every between in above + 1..at { not starts.has(between) }
   }
 }
