@@ -13,12 +13,15 @@ None.
 5. Entries from different files whose ranges overlap are never shown as certainly ordered.
 6. Evidence that contradicts itself is refused, and never turned into a timeline. Rule 4's
    exception holds here too.
+7. A fall of one second or less never, by itself, begins a boot.
 
 ## Other rules
 - Stamps are taken as right to their last digit, unless `--slack` says otherwise, and lines are always
   taken as in true order. So a step back inside a repeated hour is taken as the clocks going back,
-  and in a count of seconds as a reboot. The output notes both. Such a reboot counts as much as a
-  declared one, so a fall from 5000 s to 100 s puts the next entry at least 100 s later.
+  and one of more than a second in a count as a reboot. The output notes both. Such a reboot counts
+  as much as a declared one, so a fall from 5000 s to 100 s puts the next entry at least 100 s later.
+- A fall is measured as written, from the highest count since the last reboot. One of a second or
+  less that would begin a boot is refused, whatever the matches say.
 - A reboot after which the count doesn't fall, or falls by less than slack explains, isn't seen. It
   has to be declared with `--reboot`.
 - The contradictions that are refused include a stamp that runs backward outside a repeated hour, and

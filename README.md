@@ -58,7 +58,7 @@ is for all the logs. An EVENT is `LOG:LINE`, or a time such as `2026-10-25T01:30
 | `--near EVENT EVENT 5s` | These were at most 5 s apart, in either order. |
 | `--slack [LOG=]2s` | Each stamp may be off by 2 s. **Without it, clocks are taken to be right,** so use it for skew and drift. For lines written slightly out of order, give at least the largest step back. |
 | `--uptime LOG` | This log's lines begin with a bare count of seconds since boot. |
-| `--reboot LOG:LINE` | This entry is the first after a reboot. Needed where the count doesn't fall. |
+| `--reboot LOG:LINE` | This entry is the first after a reboot. Needed where the count falls by a second or less, or not at all. |
 
 It exits with 0 when it has written the timeline, 1 if the evidence contradicts itself (it names the
 lines or matches at fault), 2 for a bad option or file, and 3 if output was lost.
@@ -81,7 +81,8 @@ Proved, for every input on which the code finishes:
   lines, both of its ends are possible, and there are no ranges just when nothing fits
   (src/graph.stet, on top of src/solver.stet). src/histories.stet says what it is to fit.
 - **Reboots.** A boot begins at a log's first count, at a declared reboot, and at a count that falls
-  by more than precision and slack explain, and nowhere else (src/boots.stet).
+  by more than precision and slack explain, and nowhere else. A log's boots are refused just when
+  one would begin at an undeclared fall of a second or less (src/boots.stet).
 - **Nothing is lost.** Unless a file is blank, its entries cover all of its bytes, with no gap or
   overlap. An entry's lines leave out only line feeds, and a carriage return before one
   (src/logs.stet). Its printed text has every one of those lines, whole and in order, with control

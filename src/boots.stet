@@ -1,23 +1,39 @@
 // Finds where a log that counts seconds since boot starts counting again.
+import ./refusals { Refusal }
 import ./sources { Source }
 import ./stamps { Ticks }
 
 // Returns the first entry of each boot. A new boot begins where the user says so, or where the
-// count falls by more than the stamps' precision and slack can explain.
+// count falls by more than the stamps' precision and slack can explain. Such a fall is refused if
+// it's small enough to be jitter.
 pub fn find(source: Source) -> Set<Size> {
-  claim are_starts_of(source, result)
+  claim if succeeds { are_starts_of(source, result) }
 
   // Jitter never makes up a reboot.
   claim if succeeds {
     every start in result { is_beyond_doubt(source, result, start) }
   }
 
-  var starts = Set<Size>(), reached = 0
+  // A log is refused only if some boot would have begun in doubt.
+  claim if fails {
+    every found: Set<Size> {
+      if are_starts_of(source, found) {
+        any start in found { not is_beyond_doubt(source, found, start) }
+      }
+    }
+  }
+
+  var starts = Set<Size>(), reached = 0, highest: Size = 0
   spec var current = 0
-  spec var highest = 0
   for at, entry in source.log.entries {
-    invariant every start in starts { start < at }
+    invariant every start in starts { start < at and is_beyond_doubt(source, starts, start) }
     invariant every done in 0..at { starts.has(done) == begins_boot(source, starts, done) }
+    invariant every found: Set<Size> {
+      if are_starts_of(source, found) {
+        every done in 0..at { found.has(done) == starts.has(done) }
+      }
+    }
+
     invariant starts.is_empty() == not has_count_above(source, at)
     invariant if not starts.is_empty() {
       0 <= current <= highest < at
@@ -32,14 +48,25 @@ pub fn find(source: Source) -> Set<Size> {
 
     some(:uptime(ticks)) = entry.stamp else continue
     (least, most) = ticks.bounds(source.slack)
-    if starts.is_empty() or most < reached or source.reboots.has(at) {
+    is_known_start = starts.is_empty() or source.reboots.has(at)
+    is_start = is_known_start or most < reached
+    if is_start and not is_known_start and reached - least <= stamps.max_jitter {
+      fail Refusal.contradiction(
+        "{source.log.fall_text(at, highest, reached - least)}, which is too small a fall to show a "
+          + "reboot. If its stamps can be off, say how far with --slack. "
+          + "If it did reboot, say so with --reboot"
+      )
+    }
+
+    if is_start {
       starts.add(at)
-      reached = least
       spec current = at
     }
 
-    spec highest = if least >= reached { at } else { highest }
-    reached = max(reached, least)
+    if is_start or least > reached {
+      reached = least
+      highest = at
+    }
   }
 
   starts

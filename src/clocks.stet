@@ -75,10 +75,9 @@ fn check_line_order(source: Source, readings: [Readings]) {
   var reached = -spans.horizon, reached_by: Size = 0
   for at, reading in readings {
     earliest = reading.earliest_from(reached) else {
-      step = (reached - reading.second.earliest) * 1us
+      fall = source.log.fall_text(at, reached_by, reached - reading.second.earliest)
       fail Refusal.contradiction(
-        "{source.log.place(at)} is stamped {time.format_duration(step)} before {source.log.place(reached_by)}, "
-          + "which is above it. If its stamps can be off, say how far with --slack"
+        "{fall}, which is above it. If its stamps can be off, say how far with --slack"
       )
     }
 

@@ -11,7 +11,12 @@ import ./stamps
 import ./years
 
 // What's known of one log. Both lists have an item for each entry.
-pub data Timing { first_year: Int?, readings: List<Readings>, ranges: List<Span> }
+pub data Timing {
+  first_year: Int?,
+  boot_starts: Set<Size>,
+  readings: List<Readings>,
+  ranges: List<Span>,
+}
 
 pub fn weigh(sources: [Source], known: [Match]) -> List<Timing> {
   // Longer boots could carry a bound from the horizon into the calendar, and so make up a date.
@@ -60,9 +65,11 @@ fn try_weigh(sources: [Source], known: [Match]) -> List<Timing>? {
 
 fn solve_with_years(sources: [Source], known: [Match], first_years: [Int?]) -> List<Timing>? {
   var readings = List.filled_by(sources.size, at => clocks.read_log(sources[at], first_years[at]))
-  var ranges = try graph.find_ranges(sources, readings, sources.map(boots.find), known)
+  boot_starts = sources.map(boots.find)
+  var ranges = try graph.find_ranges(sources, readings, boot_starts, known)
   List.filled_by(sources.size, at => Timing {
     first_year: first_years[at],
+    boot_starts: boot_starts[at],
     readings: replace(edit readings[at], []),
     ranges: replace(edit ranges[at], []),
   })

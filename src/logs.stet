@@ -1,5 +1,6 @@
 // Divides a file into entries. A line with a stamp begins an entry, and the lines below it that
 // have none belong to it.
+import time
 import ./refusals { Refusal }
 import ./stamps { Format, Stamp }
 
@@ -121,6 +122,11 @@ spec fn are_lines_of(lines: [[u8]], text: [u8]) -> Bool {
 
 // Names an entry for the user, as in app.log:12.
 pub fn LogFile.place(self, entry: Size) -> Text { "{@name}:{@entries[entry].line}" }
+
+// Begins a refusal of two entries whose stamps are out of order.
+pub fn LogFile.fall_text(self, entry: Size, above: Size, micros: Int) -> Text {
+  "{@place(entry)} is stamped {time.format_duration(micros * 1us)} before {@place(above)}"
+}
 
 // Returns the entry that a line is part of.
 pub fn LogFile.entry_at(self, line: Int) -> Size {

@@ -537,7 +537,7 @@ test "jitter in a count is refused, and not taken for a reboot" with scenarios {
   a = "[ 4999.000000] sda: reset\n[ 5000.000010] cpu0 stall\n[ 5000.000000] cpu1 stall\n"
   dated = "--match a:1 2026-07-01T12:00:00Z"
   expect refused([a], each("", dated, "{dated} --match a:3 2026-07-01T14:00:00Z"))
-    == "1: a:3 is stamped 10us before a:2, which is too small a fall to show a reboot. "
+    == "1: a:3 is stamped 10µs before a:2, which is too small a fall to show a reboot. "
       + "If its stamps can be off, say how far with --slack. If it did reboot, say so with --reboot"
   expect merged([a], "{dated} --slack 10us").contains("12:00:02.000019  a:3")
   expect merged([a], "{dated} --reboot a:3").contains("2026-07-01 13:23:21.000010 .. ? ")
@@ -735,6 +735,7 @@ test "those incidents reach each kind of outcome" with scenarios {
     "together. Check",
     "which is above it",
     "clocks skipped",
+    "to show a reboot",
   ] {
     expect outcomes.any(outcome => outcome.stdout.contains(words) or outcome.stderr.contains(words))
   }

@@ -21,11 +21,14 @@ fn Puzzle.add_gap(edit self, from: Int, to: Int, gap: Int) {
   @gaps[(from, to)] = max(gap, @gaps.get((from, to)) else gap)
 }
 
-fn Puzzle.add_boots(edit self, log: Logbook, events: [Int]) {
+// Returns false if a boot would begin at a fall of one second or less.
+fn Puzzle.add_boots(edit self, log: Logbook, events: [Int]) -> Bool {
   var boot = 0, in_this_boot = List<(Int, Int)>()
   for at, entry in log.entries {
     count = entry.shown else continue
     has_fallen = in_this_boot.any(((_, earlier)) => earlier - count >= log.unit + 2 * log.slack)
+    is_small = in_this_boot.all(((_, earlier)) => earlier - count <= 1_000_000)
+    if has_fallen and is_small and not entry.is_declared_reboot { return false }
     if in_this_boot.is_empty() or has_fallen or entry.is_declared_reboot {
       boot = @add_event(none)
       for (event, _) in in_this_boot { @add_gap(event, boot, 0) }
@@ -41,6 +44,8 @@ fn Puzzle.add_boots(edit self, log: Logbook, events: [Int]) {
     @add_gap(events[at], boot, 1 - count - log.unit - log.slack)
     in_this_boot.push((events[at], count))
   }
+
+  true
 }
 
 // Returns every event's range, or none if no choice of passes fits.
@@ -109,7 +114,7 @@ fn ranges_using(incident: Incident, has_usable_stamps: [Bool]) -> List<List<Rang
     )
 
     for below in 1..own.size { puzzle.add_gap(own[below - 1], own[below], 0) }
-    if log.style == :uptime { puzzle.add_boots(log, own) }
+    if log.style == :uptime and not puzzle.add_boots(log, own) { return none }
     events.push(own)
   }
 

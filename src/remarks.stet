@@ -1,5 +1,4 @@
 // The notes at the top of the merged log, which say what was inferred and what was left open.
-import ./boots
 import ./evidence { Timing }
 import ./sources { Source }
 import ./spans { Readings, Span }
@@ -35,7 +34,7 @@ fn about_years(source: Source, timing: Timing) -> List<Remark> {
 }
 
 fn about_boots(source: Source, timing: Timing) -> List<Remark> {
-  starts = boots.find(source)
+  starts = timing.boot_starts
   first = starts.keys().first() else return []
   [
     remark_on(
