@@ -543,6 +543,24 @@ test "jitter in a count is refused, and not taken for a reboot" with scenarios {
   expect merged([a], "{dated} --reboot a:3").contains("2026-07-01 13:23:21.000010 .. ? ")
 }
 
+test "jitter in a repeated hour is refused, and doesn't settle it" with scenarios {
+  a = "2026-10-25 01:30:01 worker 1 done\n2026-10-25 01:30:00 worker 2 done\n"
+  matched = each("", "--match a:1 2026-10-25T00:30:01Z --match a:2 2026-10-25T01:30:00Z")
+  expect refused([a], "--zone Europe/London {matched}")
+    == "1: a:2 is stamped 1s before a:1, which is too small a fall to show that the clocks went "
+      + "back. If its stamps can be off, say how far with --slack"
+}
+
+test "a fall is measured from the highest stamp since the clocks went back" with scenarios {
+  a = "2026-10-25 01:30:02 a\n2026-10-25 01:00:00 b\n2026-10-25 01:30:01 c\n"
+  expect merged([a], "--zone Europe/London") == """
+    # a:2: the time falls, so the clocks are taken to have gone back. If it's jitter, use --slack
+      2026-10-25 00:30:02.000000 .. 00:30:02.999999  a:1  2026-10-25 01:30:02 a
+      2026-10-25 01:00:00.000000 .. 01:00:00.999999  a:2  2026-10-25 01:00:00 b
+      2026-10-25 01:30:01.000000 .. 01:30:01.999999  a:3  2026-10-25 01:30:01 c
+    """
+}
+
 // What follows makes up a true history, writes it down as three machines would, and checks the
 // printed timeline against the truth. It calls none of the program's own code.
 
