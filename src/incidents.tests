@@ -73,6 +73,37 @@ pub fn draw(seed: u64) -> Incident {
   incident
 }
 
+// Draws one log whose stamps step back and forth by about a second, at the start, the middle and
+// the end of a repeated hour. No true history lies behind it.
+pub fn draw_jitter(seed: u64) -> Incident {
+  var rng = random.new(seed)
+  place = pick(edit rng, Place.all.filter(known => known.before > known.after))
+  var log = Logbook {
+    name: "a",
+    style: pick(edit rng, [Style.local, :local, :yearless, :uptime]),
+    unit: pick(edit rng, [1, 1000, second]),
+    slack: pick(edit rng, [0, 0, 1, 250_000, 499_999, second]),
+    is_year_given: true,
+  }
+
+  start = if log.style == :uptime { hour } else { place.change() + place.after * minute }
+  marks = [start, start + 10 * minute, start + (place.before - place.after) * minute]
+  steps = [0, 1, -1, 400_000, -400_000, second, -second, -second - 1, -2 * second]
+  var now = pick(edit rng, marks)
+  for _ in 0..rng.between(2, 5) {
+    if rng.below(3) == 0 { now = pick(edit rng, marks) }
+    now += pick(edit rng, steps)
+    log.entries.push(Entry {
+      truth: now,
+      shown: if rng.below(8) == 0 { none } else { now / log.unit * log.unit },
+      is_declared_reboot: false,
+      extra_lines: 0,
+    })
+  }
+
+  Incident { place, is_honest: false, logs: [log] }
+}
+
 fn Incident.draw_entry(self, edit rng: Rng, log: Logbook, now: Int, edit boot: Int) -> Entry {
   var entry = Entry {
     truth: now,

@@ -738,6 +738,10 @@ test "the command agrees with the model on a fixed thousand incidents" with scen
   check_against_model(incidents.draw(u64(each(0..1000))))
 }
 
+test "on small falls, the command agrees with the model" with scenarios {
+  check_against_model(incidents.draw_jitter(u64(each(0..1000))))
+}
+
 test "those incidents reach each kind of outcome" with scenarios {
   set_time_limit(120s)
   outcomes = List.filled_by(1000, seed => run_incident(incidents.draw(u64(seed))))

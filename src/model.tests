@@ -100,9 +100,27 @@ fn stamp_spans(incident: Incident, log: Logbook, shown: Int) -> List<(Int, Int)>
   instants.map(instant => (instant - log.slack, instant + log.unit - 1 + log.slack))
 }
 
+// Says whether a fall of one second or less would rule out a first pass. Once the clocks have gone
+// back, any other fall that isn't explained fits no choice of passes.
+fn has_jitter(incident: Incident, log: Logbook) -> Bool {
+  var above = List<Int>()
+  for entry in log.entries {
+    shown = entry.shown else continue
+    fall = (above.max() else shown) - shown
+    if fall >= log.unit + 2 * log.slack {
+      return fall <= 1_000_000 and stamp_spans(incident, log, shown).size == 2
+    }
+
+    above.push(shown)
+  }
+
+  false
+}
+
 fn ranges_using(incident: Incident, has_usable_stamps: [Bool]) -> List<List<Range>>? {
   var puzzle = Puzzle {}, events = List<List<Int>>()
   for at, log in incident.logs {
+    if has_usable_stamps[at] and has_jitter(incident, log) { return none }
     own = log.entries.map(
       entry => puzzle.add_event(
         if has_usable_stamps[at] {
