@@ -13,15 +13,17 @@ None.
 5. Entries from different files whose ranges overlap are never shown as certainly ordered.
 6. Evidence that contradicts itself is refused, and never turned into a timeline. Rule 4's
    exception holds here too.
-7. A fall of one second or less never, by itself, begins a boot.
+7. A fall of one second or less never, by itself, begins a boot or settles a repeated hour.
 
 ## Other rules
 - Stamps are taken as right to their last digit, unless `--slack` says otherwise, and lines are always
-  taken as in true order. So a step back inside a repeated hour is taken as the clocks going back,
-  and one of more than a second in a count as a reboot. The output notes both. Such a reboot counts
-  as much as a declared one, so a fall from 5000 s to 100 s puts the next entry at least 100 s later.
-- A fall is measured as written, from the highest count since the last reboot. One of a second or
-  less that would begin a boot is refused, whatever the matches say.
+  taken as in true order. So a fall of more than a second is taken as the clocks going back inside a
+  repeated hour, and as a reboot in a count. The output notes both. Such a reboot counts as much as
+  a declared one, so a fall from 5000 s to 100 s puts the next entry at least 100 s later.
+- A fall is measured as written, from the highest stamp since the last reboot or change of the
+  clocks. One of a second or less is refused if it would begin a boot or rule out a first pass,
+  whatever the matches say. A stamp that names its own pass isn't refused for that, but a fall from
+  it is, and one with an offset is compared by what the zone's clocks then showed.
 - A reboot after which the count doesn't fall, or falls by less than slack explains, isn't seen. It
   has to be declared with `--reboot`.
 - The contradictions that are refused include a stamp that runs backward outside a repeated hour, and

@@ -66,6 +66,8 @@ lines or matches at fault), 2 for a bad option or file, and 3 if output was lost
 ## Limits
 - Clocks are trusted to their last digit, unless you give `--slack`. Evidence that contradicts itself
   is refused, and gives no timeline.
+- A fall of one second or less is too small to show a reboot, or that the clocks went back. It's
+  refused until `--slack` or `--reboot` explains it. A larger one is taken as real, with a note.
 - In a log with no years, a silence of a year or more isn't seen, and a match that shows one is
   refused.
 - A log whose year is open isn't checked, so a stamp that runs backward or a wrong match passes.
@@ -96,7 +98,8 @@ Proved, for every input on which the code finishes:
 
 Only tested:
 - reading stamps and options, which line begins an entry, and what a stamp means in its zone
-- finding years, and refusing a stamp that runs backward or that names a skipped time
+- finding years, and refusing a stamp that runs backward, that names a skipped time, or whose small
+  fall would settle a repeated hour
 - that the solver finishes, and naming the matches that conflict
 - that rows come by their earliest time, and that no bracket is needless
 - the header's notes, a bracket's wording, and each row's label: its `|`, its range and its place

@@ -70,10 +70,35 @@ fn offsets_at(rules: Zone, date: time.Date, ticks: Ticks) -> (Int, Int) {
   ((date.at(shown) - first).micros(), (date.at(shown) - second).micros())
 }
 
-// The solver would find a stamp that runs backward too, but couldn't say where or by how much.
+// Returns the offset that a log's zone has at the stamp whose reading begins at `earliest`.
+fn offset_of_reading(source: Source, earliest: Int) -> zone.Offset {
+  rules = source.zone else panic("only a zone repeats an hour")
+  rules.offset_at(Moment.epoch() + (earliest + source.slack) * 1us)
+}
+
+// Says whether only a small fall rules out the first pass of a repeated hour. `reached` is where
+// the reading of the highest stamp above begins.
+fn is_jitter(source: Source, reading: Readings, reached: Int) -> Bool {
+  // If the clocks went back between the two, as from 01:59:59 to 01:00:00, the stamps don't fall.
+  reading.is_repeated()
+    and reading.first.latest < reached <= reading.first.earliest + stamps.max_jitter
+    and offset_of_reading(source, reached).seconds
+      == offset_of_reading(source, reading.first.earliest).seconds
+}
+
+// The solver would find a stamp that runs backward too, but couldn't say where or by how much. And
+// it would take jitter for a change of the clocks.
 fn check_line_order(source: Source, readings: [Readings]) {
   var reached = -spans.horizon, reached_by: Size = 0
   for at, reading in readings {
+    if is_jitter(source, reading, reached) {
+      fall = source.log.fall_text(at, reached_by, reached - reading.first.earliest)
+      fail Refusal.contradiction(
+        "{fall}, which is too small a fall to show that the clocks went back. "
+          + "If its stamps can be off, say how far with --slack"
+      )
+    }
+
     earliest = reading.earliest_from(reached) else {
       fall = source.log.fall_text(at, reached_by, reached - reading.second.earliest)
       fail Refusal.contradiction(

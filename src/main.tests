@@ -551,6 +551,16 @@ test "jitter in a repeated hour is refused, and doesn't settle it" with scenario
       + "back. If its stamps can be off, say how far with --slack"
 }
 
+test "a stamp with an offset settles its own pass, but not jitter below it" with scenarios {
+  london = "--zone Europe/London"
+  expect merged(["2026-10-25 01:30:01\n2026-10-25 01:30:00 GMT"], london)
+    .contains("00:30:01.000000 .. 00:30:01.999999  a:1")
+  expect merged(["2026-10-25 01:00:00 GMT\n2026-10-25 01:59:59"], london)
+    .contains("01:59:59.000000 .. 01:59:59.999999  a:2")
+  expect refused(["2026-10-25 {each("01:30:01+01:00", "00:30:01Z")}\n2026-10-25 01:30:00"], london)
+    .starts_with("1: a:2 is stamped 1s before a:1, which is too small a fall")
+}
+
 test "a fall is measured from the highest stamp since the clocks went back" with scenarios {
   a = "2026-10-25 01:30:02 a\n2026-10-25 01:00:00 b\n2026-10-25 01:30:01 c\n"
   expect merged([a], "--zone Europe/London") == """

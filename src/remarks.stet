@@ -106,7 +106,7 @@ fn find_falls(readings: [Readings]) -> Set<Size> {
 }
 
 fn is_unsettled(readings: Readings, range: Span) -> Bool {
-  readings.first != readings.second
+  readings.is_repeated()
     and range.earliest <= readings.first.latest
     and range.latest >= readings.second.earliest
 }

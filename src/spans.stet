@@ -30,6 +30,8 @@ pub data Readings { first: Span, second: Span }
 
 pub fn Readings.only(span: Span) -> Readings { Readings { first: span, second: span } }
 
+pub fn Readings.is_repeated(self) -> Bool { @first != @second }
+
 pub spec fn Readings.allow(self, instant: Int) -> Bool {
   @first.holds(instant) or @second.holds(instant)
 }
