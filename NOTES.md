@@ -14,6 +14,7 @@ None.
 6. Evidence that contradicts itself is refused, and never turned into a timeline. Rule 4's
    exception holds here too.
 7. A fall of one second or less never, by itself, begins a boot or settles a repeated hour.
+8. An ignored stamp changes no range: whatever time it names, every range is the same.
 
 ## Other rules
 - Stamps are taken as right to their last digit, unless `--slack` says otherwise, and lines are always
@@ -33,7 +34,7 @@ None.
   before. A slack of 12 hours or more widens both limits by twice itself and two days, up to half a
   year. Otherwise the year stays, so a silence of a year or more isn't seen, and a match that shows
   one is refused. A clock that restarts at January 1 moves all that follows to the next year, with a
-  note.
+  note, unless its stamps are ignored.
 - A log whose year is open isn't checked, so a stamp that runs backward, or a match of July 1 with
   March 5, passes until a year is given.
 - Each line is read by itself. ` -1000 credits` after a stamp is an offset, and with `--uptime` the
@@ -60,7 +61,10 @@ None.
 - A line with another kind of stamp than its file's is part of the message above, and is noted.
   So, with `--uptime`, is a line whose digits run on, as in `0x7f`, `250ms` or `10.0.0.1`.
 - A stamp right after two or more NULs, as a power cut leaves, begins an entry even in the middle of a
-  line. LOG:LINE then means the last entry that begins on that line.
+  line. LOG:LINE then means the last entry that begins on that line, but `--ignore-stamp` takes every
+  entry that has a part of it.
+- An entry whose stamp is ignored is like one of February 30. So it's noted as having no usable stamp,
+  it can still decide its file's kind of stamp, and `--reboot` can't name it.
 - A blank file has no entries. Any other file with no stamp is refused, as is a file named twice.
 - In an option, a log's folder may be left out if that's unambiguous, and LINE may be any line of
   the entry.

@@ -59,6 +59,7 @@ is for all the logs. An EVENT is `LOG:LINE`, or a time such as `2026-10-25T01:30
 | `--slack [LOG=]2s` | Each stamp may be off by 2 s. **Without it, clocks are taken to be right,** so use it for skew and drift. For lines written slightly out of order, give at least the largest step back. |
 | `--uptime LOG` | This log's lines begin with a bare count of seconds since boot. |
 | `--reboot LOG:LINE` | This entry is the first after a reboot. Needed where the count falls by a second or less, or not at all. |
+| `--ignore-stamp LOG:LINE`, or `LOG:FIRST-LAST` | The entries that have these lines have wrong stamps, as when a clock restarts at January 1. They keep their text, and only their neighbors and matches place them. Ranges may overlap. |
 
 It exits with 0 when it has written the timeline, 1 if the evidence contradicts itself (it names the
 lines or matches at fault), 2 for a bad option or file, and 3 if output was lost.
@@ -73,7 +74,7 @@ lines or matches at fault), 2 for a bad option or file, and 3 if output was lost
 - A log whose year is open isn't checked, so a stamp that runs backward or a wrong match passes.
 - A reboot whose count doesn't fall isn't seen. Declare it with `--reboot`.
 - ` -1000 credits` after a stamp is read as an offset, and with `--uptime` the line `404 Not Found` is
-  read as a count.
+  read as a count. `--ignore-stamp` is the way out.
 - Logs are held in memory. Three million entries (156 MB) took about 3 s and 800 MB.
 
 ## What's proved, and what's tested
@@ -97,7 +98,8 @@ Proved, for every input on which the code finishes:
   bracket opens or closes, and a row stands outside one, only at such a division (src/report.stet).
 
 Only tested:
-- reading stamps and options, which line begins an entry, and what a stamp means in its zone
+- reading stamps and options, which line begins an entry, which stamps are ignored, and what a
+  stamp means in its zone
 - finding years, and refusing a stamp that runs backward, that names a skipped time, or whose small
   fall would settle a repeated hour
 - that the solver finishes, and naming the matches that conflict

@@ -5,7 +5,7 @@ import ./refusals { Refusal }
 import ./stamps { Format, Stamp }
 
 // `start` is the entry's offset in the file, and `line` is its first line, counted from 1. Only
-// the text above a file's first stamp has no stamp.
+// the text above a file's first stamp has no stamp, and an entry whose stamp is ignored.
 pub data Entry { start: Size, line: Size, stamp: Stamp? }
 
 pub type LogFile {
@@ -132,6 +132,19 @@ pub fn LogFile.fall_text(self, entry: Size, above: Size, micros: Int) -> Text {
 pub fn LogFile.entry_at(self, line: Int) -> Size {
   if not (1 <= line <= @line_count) { fail Refusal.unusable("{@name} has no line {line}") }
   @entries.partition_point(entry => entry.line <= line) - 1
+}
+
+// Takes away the stamp of each entry that has one of the lines from `first` to `last`. Nothing is
+// kept of it, so it can't change a range.
+pub fn LogFile.forget_stamps(edit self, first: Int, last: Int) {
+  var from = @entry_at(first)
+
+  // After a power cut, an entry may begin in the middle of a line that the one above has too.
+  while from > 0 and @entries[from].line == first and @bytes[@entries[from].start - 1] != '\n' {
+    from -= 1
+  }
+
+  for at in from..=@entry_at(last) { @entries[at].stamp = none }
 }
 
 pub fn LogFile.lacks_years(self) -> Bool {

@@ -110,3 +110,30 @@ test "a byte-order mark changes no entry, and no refusal" (lines: List<Line>) {
 
   expect outcomes[0] == outcomes[1]
 }
+
+table Part  | text: Str           | begins_entry: Bool {
+  stamped   | "\n[1.0] a"         | true
+  message   | "\n  b"             | false
+  power_cut | "\u{0}\u{0}[1.0] c" | true
+  clean_cut | "\n\u{0}\u{0}[1.0]" | true
+}
+
+test "just the entries that have one of the lines lose their stamps" (
+  parts: List<Part>,
+  ends: (u8, u8),
+) {
+  var text = "[1.0]", line = 1, lines_by_entry: List<List<Int>> = [[1]]
+  for part in parts {
+    text.add(part.text)
+    line += part.text.count("\n")
+    if part.begins_entry { lines_by_entry.push([]) }
+    lines_by_entry[lines_by_entry.size - 1].push(line)
+  }
+
+  (one, other) = (1 + Int(ends.0) % line, 1 + Int(ends.1) % line)
+  (first, last) = (min(one, other), max(one, other))
+  var log = parse("a", text.bytes)
+  log.forget_stamps(first, last)
+  expect log.entries.map(entry => entry.stamp is none)
+    == lines_by_entry.map(lines => lines.any(own => first <= own <= last))
+}

@@ -21,6 +21,7 @@ data Options {
   near: List<(Text, Text, Text)>,  // two events that were at most LENGTH apart
   uptime_logs: List<Text>,  // this log's lines begin with a bare count of seconds since boot
   reboots: List<Text>,  // this entry is the first after a reboot
+  ignored: List<Text>,  // the stamps of the entries that have these lines are wrong
 } where files.size > 0, "name at least one log"
 
 Options is cli.Cli {
@@ -31,7 +32,8 @@ Options is cli.Cli {
   same as "--match EVENT EVENT",
   near as "--near EVENT EVENT LENGTH",
   uptime_logs as "--uptime LOG",
-  reboots as "--reboot LOG:LINE"
+  reboots as "--reboot LOG:LINE",
+  ignored as "--ignore-stamp LOG:LINE[-LAST]"
 }
 
 fn read_sources(options: Options) -> List<Source> {
@@ -56,6 +58,8 @@ fn read_sources(options: Options) -> List<Source> {
     found.push(source)
   }
 
+  // Stamps go first, so that a reboot can't be declared at a count that's ignored.
+  for lines in options.ignored { sources.ignore_stamps(edit found, lines) }
   for place in options.reboots { sources.declare_reboot(edit found, place) }
 
   found

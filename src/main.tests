@@ -520,6 +520,7 @@ test "every option can name a log, whatever it's called" with scenarios {
     scenarios.write_file(name, "5 up\n".repeat(10))
     outcome = run_command(
       "--uptime {name} {file} --zone {name}=UTC --year {name}=2026 --slack {name}=1s "
+        + "--ignore-stamp {name}:2-3 "
         + "--reboot {name}:10 --match {name}:10 2026-07-01T12:00:00Z --near {name}:1 {name}:10 1h"
     )
 
@@ -569,6 +570,59 @@ test "a fall is measured from the highest stamp since the clocks went back" with
       2026-10-25 01:00:00.000000 .. 01:00:00.999999  a:2  2026-10-25 01:00:00 b
       2026-10-25 01:30:01.000000 .. 01:30:01.999999  a:3  2026-10-25 01:30:01 c
     """
+}
+
+const router = """
+  Jul  1 12:00:00 link down
+  Jan  1 00:00:05 boot
+  Jan  1 00:00:09 eth0 up
+  Jul  1 12:05:00 clock set
+  """
+
+test "a clock that restarts at January 1 can be ignored" with scenarios {
+  b = "2026-07-01 12:02:00 timeout\n2026-07-01 13:00:00 recovered\n"
+  ignored = each("a:2-3", "a:3 --ignore-stamp a:2", "a:2-2 --ignore-stamp a:2-3")
+  expect merged([router, b], "--zone UTC --year 2026 --ignore-stamp {ignored}") == """
+    # a:2 and 1 more: no usable stamp, so only the surrounding evidence places this
+      2026-07-01 12:00:00.000000 .. 12:00:00.999999  a:1  Jul  1 12:00:00 link down
+    [ order uncertain between files: 3 entries
+    | 2026-07-01 12:00:00.000000 .. 12:05:00.999999  a:2  Jan  1 00:00:05 boot
+    | 2026-07-01 12:00:00.000000 .. 12:05:00.999999  a:3  Jan  1 00:00:09 eth0 up
+    | 2026-07-01 12:02:00.000000 .. 12:02:00.999999  b:1  2026-07-01 12:02:00 timeout
+    ]
+      2026-07-01 12:05:00.000000 .. 12:05:00.999999  a:4  Jul  1 12:05:00 clock set
+      2026-07-01 13:00:00.000000 .. 13:00:00.999999  b:2  2026-07-01 13:00:00 recovered
+    """
+}
+
+test "an ignored stamp causes no reboot, no refusal and no note but its own" with scenarios {
+  (a, options) = each(
+    ("5000 crash\n404 Not Found\n5002 next", "--uptime a --match a:1 2026-07-01T12:00:00Z"),
+    ("[5.1]\n[5.0]\n[5.2]", "--match a:1 2026-07-01T12:00:00Z"),
+    ("2026-07-01 13:00:00Z\n2026-07-01 13:00:01 -1000 credits\n2026-07-01 13:00:02Z", ""),
+    ("2026-03-29 00:00:00Z\n2026-03-29 01:30:00", each("", "--zone Europe/London")),
+    ("Feb 28 00:00:00\nFeb 29 01:00:00 PM: suspend", "--zone UTC --year 2026"),
+  )
+
+  expect merged([a], "{options} --ignore-stamp a:2").lines().filter(line => line.starts_with("#"))
+    == ["# a:2: no usable stamp, so only the surrounding evidence places this"]
+}
+
+test "mistakes in the lines to ignore are refused" with scenarios {
+  (lines, message) = each(
+    ("a:3-2", "a:3-2 ends before it begins"),
+    ("a:0-2", "a has no line 0"),
+    ("a:2-5", "a has no line 5"),
+    ("a:5", "a has no line 5"),
+    ("b:1", "b isn't one of the logs"),
+    ("a", "a isn't LOG:LINE or LOG:FIRST-LAST"),
+    ("a:2-", "a:2- isn't LOG:LINE or LOG:FIRST-LAST"),
+    ("a:1-2-3", "a:1-2-3 isn't LOG:LINE or LOG:FIRST-LAST"),
+  )
+
+  expect refused([router], "--zone UTC --year 2026 --ignore-stamp {lines}") == "2: {message}"
+  expect refused(["[1.0]\n[2.0]"], "--reboot a:2 --ignore-stamp a:2")
+    == "2: --reboot a:2 isn't an entry that counts seconds since boot"
 }
 
 // What follows makes up a true history, writes it down as three machines would, and checks the

@@ -45,6 +45,22 @@ pub fn declare_reboot(edit given: List<Source>, text: Str) {
   given[log].reboots.add(entry)
 }
 
+// Takes LOG:LINE or LOG:FIRST-LAST.
+pub fn ignore_stamps(edit given: List<Source>, text: Str) {
+  (name, first, last) =
+    parse_lines(text) else fail Refusal.unusable("{text} isn't LOG:LINE or LOG:FIRST-LAST")
+  if last < first { fail Refusal.unusable("{text} ends before it begins") }
+
+  log = find_log(given.map(source => source.log.name), name)
+  given[log].log.forget_stamps(first, last)
+}
+
+fn parse_lines(text: Str) -> (Str, Int, Int)? {
+  (name, some(lines)) = text.cut_last(':') else return none
+  (first, last) = lines.cut('-')
+  (name, try first.to_int(), try (last else first).to_int())
+}
+
 // Takes each use of an option, as VALUE for all logs or LOG=VALUE for one, and returns each log's
 // value. A log's own value comes before the one for all.
 pub fn values_by_log(option: Str, uses_of_option: [Text], names: [Text]) -> List<Text?> {
