@@ -29,8 +29,15 @@ pub fn Place.offset_at(self, instant: Int) -> Int {
 
 pub type Style = utc | local | yearless | uptime
 
-// `shown` is what the clock showed, cut short to the log's unit, or none if the stamp is damaged.
-pub data Entry { truth: Int, shown: Int?, is_declared_reboot: Bool, extra_lines: Size }
+// `shown` is what the clock showed, cut short to the log's unit, or none if the stamp is damaged or
+// ignored. `ignored` is the time that an ignored stamp names, which the model never reads.
+pub data Entry {
+  truth: Int,
+  shown: Int?,
+  is_declared_reboot: Bool,
+  extra_lines: Size,
+  ignored: Int? = none,
+}
 
 pub data Logbook {
   name: Text,
@@ -104,6 +111,21 @@ pub fn draw_jitter(seed: u64) -> Incident {
   Incident { place, is_honest: false, logs: [log] }
 }
 
+// Gives some entries stamps that are a little or decades wrong, and has the command ignore them.
+pub fn Incident.spoil_stamps(edit self, seed: u64) {
+  var rng = random.new(seed)
+  for edit log in @logs {
+    for edit entry in log.entries {
+      shown = entry.shown else continue
+      if entry.is_declared_reboot or rng.below(3) > 0 { continue }
+
+      error = pick(edit rng, [-shown, -4000 * hour, -hour, -second, 0, hour, 4000 * hour])
+      entry.ignored = max(shown + error, 0)
+      entry.shown = none
+    }
+  }
+}
+
 fn Incident.draw_entry(self, edit rng: Rng, log: Logbook, now: Int, edit boot: Int) -> Entry {
   var entry = Entry {
     truth: now,
@@ -169,7 +191,7 @@ fn fraction_text(micros: Int, unit: Int) -> Text {
 }
 
 fn Logbook.stamp_text(self, entry: Size) -> Text {
-  shown = @entries[entry].shown else {
+  shown = (@entries[entry].shown else @entries[entry].ignored) else {
     if entry == 0 and @entries.size > 1 { return "cut off" }
     return match @style {
       :utc | :local => "2026-06-30 23:59:60"
@@ -230,6 +252,7 @@ pub fn Incident.options(self) -> Text {
 
     for at, entry in log.entries {
       if entry.is_declared_reboot { options.push("--reboot {log.place(at)}") }
+      if entry.ignored is not none { options.push("--ignore-stamp {log.place(at)}") }
     }
   }
 

@@ -802,6 +802,15 @@ test "the command agrees with the model on a fixed thousand incidents" with scen
   check_against_model(incidents.draw(u64(each(0..1000))))
 }
 
+test "whatever times the ignored stamps name, the ranges are the model's" (
+  seed: u64,
+  spoiling_seed: u64,
+) with scenarios {
+  var incident = incidents.draw(seed)
+  incident.spoil_stamps(spoiling_seed)
+  check_against_model(incident)
+}
+
 test "on small falls, the command agrees with the model" with scenarios {
   check_against_model(incidents.draw_jitter(u64(each(0..1000))))
 }
