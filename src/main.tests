@@ -625,6 +625,17 @@ test "mistakes in the lines to ignore are refused" with scenarios {
     == "2: --reboot a:2 isn't an entry that counts seconds since boot"
 }
 
+test "the zone's name for one pass settles a repeated hour" with scenarios {
+  a = "2026-10-25 01:30:00.123 BST [71] LOG:  checkpoint\n"
+  b = "2026-11-01 01:10:00 BST is not this zone's\n2026-11-01 01:20:00 EST [9] LOG:  ready\n"
+  expect merged([a, b], "--zone a=Europe/London --zone b=America/New_York") == """
+    # b:1: the evidence doesn't settle which pass of a repeated hour this is
+      2026-10-25 00:30:00.123000 .. 00:30:00.123999  a:1  2026-10-25 01:30:00.123 BST [71] LOG:  checkpoint
+      2026-11-01 05:10:00.000000 .. 06:10:00.999999  b:1  2026-11-01 01:10:00 BST is not this zone's
+      2026-11-01 06:20:00.000000 .. 06:20:00.999999  b:2  2026-11-01 01:20:00 EST [9] LOG:  ready
+    """
+}
+
 // What follows makes up a true history, writes it down as three machines would, and checks the
 // printed timeline against the truth. It calls none of the program's own code.
 
