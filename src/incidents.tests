@@ -27,6 +27,17 @@ pub fn Place.offset_at(self, instant: Int) -> Int {
   minute * (if instant < @change() { @before } else { @after })
 }
 
+// Returns what the zone calls its time, if that's a word and isn't GMT, which is read as an offset.
+pub fn Place.name_at(self, instant: Int) -> Text? {
+  is_before = instant < @change()
+  match self {
+    :london if is_before => "BST"
+    :new_york => if is_before { "EDT" } else { "EST" }
+    :far_future => if is_before { "CEST" } else { "CET" }
+    else => none
+  }
+}
+
 pub type Style = utc | local | yearless | uptime
 
 // `shown` is what the clock showed, cut short to the log's unit, or none if the stamp is damaged or
@@ -37,6 +48,7 @@ pub data Entry {
   is_declared_reboot: Bool,
   extra_lines: Size,
   ignored: Int? = none,
+  word: Text? = none,  // follows the stamp
 }
 
 pub data Logbook {
@@ -122,6 +134,19 @@ pub fn Incident.spoil_stamps(edit self, seed: u64) {
       error = pick(edit rng, [-shown, -4000 * hour, -hour, -second, 0, hour, 4000 * hour])
       entry.ignored = max(shown + error, 0)
       entry.shown = none
+    }
+  }
+}
+
+// Writes a word after some stamps. It may name either pass, or neither, so it may be a lie.
+pub fn Incident.add_words(edit self, seed: u64) {
+  var rng = random.new(seed)
+  names = [@place.change() - 1, @place.change()].filter_map(instant => @place.name_at(instant))
+  words = names + ["INFO", "BST", "EST"]
+  @is_honest = false
+  for edit log in @logs {
+    for edit entry in log.entries {
+      if rng.below(2) == 0 { entry.word = pick(edit rng, words) }
     }
   }
 }
@@ -216,7 +241,8 @@ pub fn Logbook.place(self, entry: Size) -> Text {
 pub fn Logbook.lines(self, entry: Size) -> List<Text> {
   List.filled_by(1 + @entries[entry].extra_lines, at => {
     if at == 0 {
-      "{@stamp_text(entry)} is {@place(entry)}"
+      word = @entries[entry].word.map(text => " {text}") else ""
+      "{@stamp_text(entry)}{word} is {@place(entry)}"
     } else {
       "  line {at} of {@place(entry)}"
     }

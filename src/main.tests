@@ -826,6 +826,13 @@ test "on small falls, the command agrees with the model" with scenarios {
   check_against_model(incidents.draw_jitter(u64(each(0..1000))))
 }
 
+test "with words after the stamps, the command agrees with the model" with scenarios {
+  seed = u64(each(0..500))
+  var incident = if each(true, false) { incidents.draw(seed) } else { incidents.draw_jitter(seed) }
+  incident.add_words(seed + 1000)
+  check_against_model(incident)
+}
+
 test "those incidents reach each kind of outcome" with scenarios {
   set_time_limit(120s)
   outcomes = List.filled_by(1000, seed => run_incident(incidents.draw(u64(seed))))

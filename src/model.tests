@@ -86,7 +86,7 @@ fn is_before(one: Range, other: Range) -> Bool {
   one.latest is some(latest) and other.earliest is some(earliest) and latest < earliest
 }
 
-fn stamp_spans(incident: Incident, log: Logbook, shown: Int) -> List<(Int, Int)> {
+fn stamp_spans(incident: Incident, log: Logbook, shown: Int, word: Text?) -> List<(Int, Int)> {
   place = incident.place
   offsets = Set.of([place.offset_at(place.change() - 1), place.offset_at(place.change())]).keys()
   instants: List<Int> = if log.style == :utc {
@@ -97,7 +97,9 @@ fn stamp_spans(incident: Incident, log: Logbook, shown: Int) -> List<(Int, Int)>
       .map(offset => shown - offset)
   }
 
-  instants.map(instant => (instant - log.slack, instant + log.unit - 1 + log.slack))
+  named = instants.filter(instant => word is not none and place.name_at(instant) == word)
+  passes = if named.size == 1 { named } else { instants }
+  passes.map(instant => (instant - log.slack, instant + log.unit - 1 + log.slack))
 }
 
 // Says whether a fall of one second or less would rule out a first pass. Once the clocks have gone
@@ -107,9 +109,11 @@ fn has_jitter(incident: Incident, log: Logbook) -> Bool {
   for entry in log.entries {
     shown = entry.shown else continue
     fall = (above.max() else shown) - shown
-    if fall >= log.unit + 2 * log.slack {
-      return fall <= 1_000_000 and stamp_spans(incident, log, shown).size == 2
-    }
+    passes = stamp_spans(incident, log, shown, entry.word)
+    if fall >= log.unit + 2 * log.slack { return fall <= 1_000_000 and passes.size == 2 }
+
+    names_second_pass = passes.first() != stamp_spans(incident, log, shown, none).first()
+    if names_second_pass { return false }
 
     above.push(shown)
   }
@@ -124,7 +128,7 @@ fn ranges_using(incident: Incident, has_usable_stamps: [Bool]) -> List<List<Rang
     own = log.entries.map(
       entry => puzzle.add_event(
         if has_usable_stamps[at] {
-          entry.shown.map(shown => stamp_spans(incident, log, shown))
+          entry.shown.map(shown => stamp_spans(incident, log, shown, entry.word))
         } else {
           none
         }
