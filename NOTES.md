@@ -48,9 +48,13 @@ None.
 - An entry is never before its own boot, whatever the slack. A line with no count that's just above a
   new boot may be from either side of the reboot, unless `--reboot` declares it.
 - Boots that add up to more than 10,000 years, over all the logs, are refused.
-- A stamp's own offset, `Z`, `UTC` or `GMT` comes before `--zone`. Other abbreviations, such as
-  `BST`, aren't read. After a space or between hyphens, an offset needs its minutes, has to be whole
-  quarters of an hour up to 14 hours, and can't run on. So ` -03` and ` -1000ms` aren't offsets.
+- A stamp's own offset, `Z`, `UTC` or `GMT` comes before `--zone`. After a space or between hyphens,
+  an offset needs its minutes, has to be whole quarters of an hour up to 14 hours, and can't run on.
+  So ` -03` and ` -1000ms` aren't offsets.
+- In a repeated hour, a stamp with no offset is in the pass that a whole word of capitals names, if
+  that's the zone's name for just one of the two. The word comes one space after the time, or after
+  an AM or PM that's read. `BST_ID` and `ESTÁ` name no pass. Any other word, and any outside a
+  repeated hour, is message.
 - An hour may have one digit. `AM` and `PM` are read, and so are `am` and `pm` in a stamp with a
   year. One that could begin the message, as in ` PM: suspend` or ` p.m.`, isn't read, and is noted
   if it would change the time.

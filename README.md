@@ -46,6 +46,9 @@ first stamp decides which kind it has.
 | Without a year | `Oct 25 01:30:00` |
 | Seconds since boot | `[   12.345678]`, or with `--uptime` any leading number |
 
+In a repeated hour, the zone's name for one pass settles it, as in `2026-10-25 01:30:00.123 BST` with
+`--zone Europe/London`.
+
 ## Evidence
 Line order is always evidence. Each option adds more, and can be repeated. Without `LOG=`, a value
 is for all the logs. An EVENT is `LOG:LINE`, or a time such as `2026-10-25T01:30:00Z`.

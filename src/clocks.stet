@@ -24,12 +24,29 @@ pub fn read_log(source: Source, first_year: Int?) -> List<Readings> {
 pub fn read_entry(source: Source, entry: Size, missing_year: Int?) -> Readings {
   if source.log.entries[entry].stamp is some(:wall(wall))
       and (wall.year else missing_year) is some(year) {
-    return read_wall(wall, year, source.zone, source.slack) catch problem {
+    readings = read_wall(wall, year, source.zone, source.slack) catch problem {
       fail problem.refusal(source.log.place(entry), year)
+    }
+
+    return if named_pass(source, entry, readings) is some(pass) {
+      Readings.only(pass)
+    } else {
+      readings
     }
   }
 
   Readings.only(spans.all_time)
+}
+
+// Returns the one pass of a repeated hour that the word after a stamp names, as BST does in London.
+fn named_pass(source: Source, entry: Size, readings: Readings) -> Span? {
+  if not readings.is_repeated() { return none }
+
+  word = try source.log.capitals_after_stamp(entry)
+  names_first = offset_of_reading(source, readings.first.earliest).name.bytes == word
+  names_second = offset_of_reading(source, readings.second.earliest).name.bytes == word
+  if names_first == names_second { return none }
+  if names_first { readings.first } else { readings.second }
 }
 
 pub type WallProblem = no_zone | no_such_date | skipped

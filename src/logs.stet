@@ -120,6 +120,15 @@ spec fn are_lines_of(lines: [[u8]], text: [u8]) -> Bool {
     }
 }
 
+// Few entries need this word, so it's read again here, and isn't kept with every stamp.
+pub fn LogFile.capitals_after_stamp(self, entry: Size) -> [u8]? {
+  // The first entry may begin with blank lines.
+  text = @bytes[@entries[entry].start..]
+  stamps.capitals_after(
+    first_line((text.strip_prefix(stamps.byte_order_mark) else text).trim_start())
+  )
+}
+
 // Names an entry for the user, as in app.log:12.
 pub fn LogFile.place(self, entry: Size) -> Text { "{@name}:{@entries[entry].line}" }
 

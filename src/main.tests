@@ -636,6 +636,35 @@ test "the zone's name for one pass settles a repeated hour" with scenarios {
     """
 }
 
+test "a pass is named only by a whole word, one space after the time" with scenarios {
+  (a, latest) = each(
+    ("2026-11-01 01:30:00 EDT{each("", "\r\n", ": up", "\tup", "\u{2014}up")}", "05"),
+    ("{each("\n \n", "\u{feff}\n", "\u{0}\u{0}")}[2026-11-01 01:30:00 EDT]", "05"),
+    ("Nov  1 1:30:00{each(" AM", "am")} EDT", "05"),
+    (
+      "2026-11-01 01:30:00{each("EDT", "  EDT", "\tEDT", "\n EDT", "] EDT", " - EDT", " -12EDT")}",
+      "06",
+    ),
+    (
+      "2026-11-01 01:30:00 {each("edt", "ED", "EDTA", "EDTs", "EDT5", "EDT_X", "ESTÁ", "INFO EDT")}",
+      "06",
+    ),
+    ("2026-11-01 01:30:00-04:00 EST", "05"),
+  )
+
+  expect merged([a], "--zone America/New_York --year 2026")
+    .contains("2026-11-01 05:30:00.000000 .. {latest}:30:00.999999")
+}
+
+test "a name that both passes have settles neither" with scenarios {
+  expect merged(["2014-10-26 01:30:00 MSK"], "--zone Europe/Moscow").contains("which pass")
+}
+
+test "a rule's own names settle its repeated hour" with scenarios {
+  expect merged(["2026-10-25 01:30:00 SUMMERTIME"], "--zone WINTER0SUMMERTIME,M3.5.0/1,M10.5.0")
+    .starts_with("  2026-10-25 00:30:00.000000 .. 00:30:00.999999")
+}
+
 // What follows makes up a true history, writes it down as three machines would, and checks the
 // printed timeline against the truth. It calls none of the program's own code.
 

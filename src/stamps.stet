@@ -1,5 +1,6 @@
 // Reads the stamp at the start of a line. What instant it means is left to the clocks module.
 import time
+import unicode
 
 pub const second = 1_000_000
 pub const day = 86_400 * second
@@ -54,24 +55,19 @@ pub fn resembles_stamp(line: [u8], format: Format?) -> Bool {
 }
 
 pub fn parse(line: [u8], format: Format) -> Stamp? {
-  // A power cut often leaves a run of NULs before the next line that's written.
   var reader = Reader { rest: line }
-  _ = reader.eat(byte_order_mark)
-  while reader.eat([0]) {}
+  reader.stamp(format)
+}
 
-  is_bracketed = reader.eat("[")
-  match format {
-    :dated => reader.dated()
-    :yearless => reader.yearless()
-    :kernel | :any_number => {
-      while is_bracketed and reader.eat(" ") {}
-      stamp = try reader.uptime()
-      is_whole = stamp is :uptime(ticks) and ticks.unit == second
-      if format == :kernel and (is_whole or not is_bracketed or not reader.eat("]")) { return none }
-      if format == :any_number and not reader.ends_count() { return none }
-      stamp
-    }
-  }
+// Returns the whole word of capital letters that's one space after the line's stamp.
+pub fn capitals_after(line: [u8]) -> [u8]? {
+  var reader = Reader { rest: line }
+  _ = try reader.stamp(try detect(line))
+  if not reader.eat(" ") { return none }
+
+  word = reader.word()
+  runs_on = reader.rest.decode_char(word.size) is some((next, _)) and unicode.is_letter(next)
+  if word.is_empty() or runs_on or word.any(byte => byte is not 'A'..='Z') { none } else { word }
 }
 
 // Reads a text that's all one stamp, with a year and an offset.
@@ -137,6 +133,26 @@ fn Reader.fraction(edit self, seconds: Int, points: [u8]) -> Ticks {
   ticks
 }
 
+fn Reader.stamp(edit self, format: Format) -> Stamp? {
+  // A power cut often leaves a run of NULs before the next line that's written.
+  _ = @eat(byte_order_mark)
+  while @eat([0]) {}
+
+  is_bracketed = @eat("[")
+  match format {
+    :dated => @dated()
+    :yearless => @yearless()
+    :kernel | :any_number => {
+      while is_bracketed and @eat(" ") {}
+      stamp = try @uptime()
+      is_whole = stamp is :uptime(ticks) and ticks.unit == second
+      if format == :kernel and (is_whole or not is_bracketed or not @eat("]")) { return none }
+      if format == :any_number and not @ends_count() { return none }
+      stamp
+    }
+  }
+}
+
 fn Reader.uptime(edit self) -> Stamp? {
   found = @digits()
   if found.is_empty() { return none }
@@ -190,7 +206,10 @@ fn Reader.time_on(edit self, year: Int?, month: Int, day_of_month: Int) -> Stamp
     }
   }
 
+  after_time = @rest
   offset = @offset() catch BadOffset(_) { return :impossible }
+  if offset is none { @rest = after_time }
+
   date = time.Date.of(year else any_leap_year, month, day_of_month)
   if date is none or hour > 23 or minute > 59 or seconds > 59 { return :impossible }
   :wall(Wall { year, month, day: day_of_month, time: ticks, offset, has_unread_marker })
