@@ -665,6 +665,20 @@ test "a rule's own names settle its repeated hour" with scenarios {
     .starts_with("  2026-10-25 00:30:00.000000 .. 00:30:00.999999")
 }
 
+test "a stamp that's colored, indented or has no seconds is noted" with scenarios {
+  a = "2026-07-01 12:00:00 start\n  at Pool.connect\n"
+    + "\u{1b}[1;32m2026-07-01 13:00:00\u{1b}[0m colored\n"
+    + "2026-07-01 14:00 no seconds\n  Jul  1 15:00:00 indented\n"
+  expect merged([a], "--zone UTC") == """
+    # a:3 and 2 more: a stamp unlike the file's first, taken as part of the message above
+      2026-07-01 12:00:00.000000 .. 12:00:00.999999  a:1  2026-07-01 12:00:00 start
+                                                            at Pool.connect
+                                                          \\x1b[1;32m2026-07-01 13:00:00\\x1b[0m colored
+                                                          2026-07-01 14:00 no seconds
+                                                            Jul  1 15:00:00 indented
+    """
+}
+
 // What follows makes up a true history, writes it down as three machines would, and checks the
 // printed timeline against the truth. It calls none of the program's own code.
 
