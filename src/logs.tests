@@ -137,3 +137,41 @@ test "just the entries that have one of the lines lose their stamps" (
   expect log.entries.map(entry => entry.stamp is none)
     == lines_by_entry.map(lines => lines.any(own => first <= own <= last))
 }
+
+table Lead | text: Str {
+  space    | " "
+  tab      | "\t"
+  color    | "\u{1b}[1;32m"
+  reset    | "\u{1b}[m"
+}
+
+test "whatever leads up to a stamp, its line begins an entry or is noted" (
+  leads: List<Lead>,
+  format: Format,
+  seconds: u32,
+) {
+  lead = leads.map(part => part.text).join("")
+  stamped = [
+    "%F %T", "%b %e %T", "[%Y/%m/%d %T]", "%F %H:%M", "[%FT%H:%MZ]", "%b %e %-H:%M: up",
+  ].map(pattern => zone.format(pattern, Moment.from_seconds(seconds)))
+    + ["[ {seconds}.25] up", stamp_in(format)]
+  for line in stamped {
+    log = parse("a", "{stamp_in(format)}\n{lead}{line}".bytes, format)
+    is_entry = stamps.parse("{lead}{line}", format) is not none
+    expect (log.entries.size, log.foreign_lines.size) == if is_entry { (2, 0) } else { (1, 1) }
+  }
+}
+
+test "a line with no stamp after its indent or its color isn't noted" {
+  format = each(Format.all)
+  line = each("", "at 2026-07-01 14:00", "2026-07-01", "Jul  1 14", "14:00:00", "0x7f", "250ms")
+  lead = each("  ", "\u{1b}[31m")
+  expect parse("a", "{stamp_in(format)}\n{lead}{line}".bytes, format).foreign_lines.is_empty()
+}
+
+test "a bare count is noted only in a log of bare counts, and only a color code is skipped" {
+  format = each(Format.all)
+  text = "{stamp_in(format)}\n  404 Not Found\n\u{1b}[2K[1.0]\n\u{1b}[1[1.0]"
+  expect parse("a", text.bytes, format).foreign_lines
+    == if format == :any_number { [2] } else { [] }
+}
