@@ -63,7 +63,9 @@ None.
 - Text above a file's first stamp is one entry, and so is a line whose stamp names no time, such as
   February 30 or a leap second. Only their neighbors and matches place them.
 - A line with another kind of stamp than its file's is part of the message above, and is noted.
-  So, with `--uptime`, is a line whose digits run on, as in `0x7f`, `250ms` or `10.0.0.1`.
+  So is one with a stamp of any kind after spaces, tabs or color codes, and one that begins, after any
+  of those, with a date, an hour and minutes but no seconds. So, with `--uptime`, is a line that
+  begins with digits that run on, as in `0x7f`, `250ms` or `10.0.0.1`.
 - A stamp right after two or more NULs, as a power cut leaves, begins an entry even in the middle of a
   line. LOG:LINE then means the last entry that begins on that line, but `--ignore-stamp` takes every
   entry that has a part of it.

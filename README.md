@@ -38,7 +38,8 @@ true order, if the evidence is true. Read the `#` lines: they say what was infer
 
 ## Stamps
 A line that begins with a stamp begins an entry, and other lines belong to the entry above. A file's
-first stamp decides which kind it has.
+first stamp decides which kind it has. A stamp that's of another kind, is indented or colored, or has
+no seconds stays in the message above, with a note.
 
 | Kind | Examples |
 |-|-|

@@ -50,8 +50,23 @@ pub fn detect(line: [u8]) -> Format? {
 
 // Says whether a line that has no stamp in its file's format might still be taken for an entry.
 pub fn resembles_stamp(line: [u8], format: Format?) -> Bool {
-  detect(line) is not none
-    or (format == :any_number and line is ['0'..='9', ..] | ['[', '0'..='9', ..])
+  var reader = Reader { rest: line }
+  reader.skip_debris()
+  while reader.eat(" ") or reader.eat("\t") or reader.eat_color() {}
+
+  begins_with_minute(reader.rest)
+    or parse(reader.rest, :kernel) is not none
+    or (format == :any_number
+      and (parse(reader.rest, :any_number) is not none
+        or line is ['0'..='9', ..] | ['[', '0'..='9', ..]))
+}
+
+// Says whether a text begins with a date, an hour and minutes, with or without seconds.
+fn begins_with_minute(text: [u8]) -> Bool {
+  var reader = Reader { rest: text }
+  _ = reader.eat("[")
+  date = if reader.rest is ['0'..='9', ..] { reader.full_date() } else { reader.yearless_date() }
+  date is not none and reader.hour_and_minute() is not none
 }
 
 pub fn parse(line: [u8], format: Format) -> Stamp? {
@@ -73,7 +88,7 @@ pub fn capitals_after(line: [u8]) -> [u8]? {
 // Reads a text that's all one stamp, with a year and an offset.
 pub fn parse_instant(text: [u8]) -> Wall? {
   var reader = Reader { rest: text }
-  some(:wall(wall)) = reader.dated() else return none
+  some(:wall(wall)) = reader.time_on(try reader.full_date()) else return none
   if wall.offset is none or not reader.rest.is_empty() { return none }
   wall
 }
@@ -88,6 +103,7 @@ pub fn parse_offset(text: [u8]) -> Int? {
 pub const byte_order_mark: [u8; 3] = [0xef, 0xbb, 0xbf]
 const narrow_space = "\u{202f}"
 const digit_set = ascii_set("0123456789")
+const color_set = ascii_set("0123456789;")
 const word_set = ascii_set_where(c => c is 'a'..='z' | 'A'..='Z' | '0'..='9' | '_')
 
 type Reader { rest: [u8] }
@@ -133,15 +149,24 @@ fn Reader.fraction(edit self, seconds: Int, points: [u8]) -> Ticks {
   ticks
 }
 
-fn Reader.stamp(edit self, format: Format) -> Stamp? {
-  // A power cut often leaves a run of NULs before the next line that's written.
+// A power cut often leaves a run of NULs before the next line that's written.
+fn Reader.skip_debris(edit self) {
   _ = @eat(byte_order_mark)
   while @eat([0]) {}
+}
 
+fn Reader.eat_color(edit self) -> Bool {
+  if not @rest.starts_with("\u{1b}[") { return false }
+  @rest = @rest[@rest.skip(2, color_set)..].strip_prefix("m") else return false
+  true
+}
+
+fn Reader.stamp(edit self, format: Format) -> Stamp? {
+  @skip_debris()
   is_bracketed = @eat("[")
   match format {
-    :dated => @dated()
-    :yearless => @yearless()
+    :dated => @time_on(try @full_date())
+    :yearless => @time_on(try @yearless_date())
     :kernel | :any_number => {
       while is_bracketed and @eat(" ") {}
       stamp = try @uptime()
@@ -170,31 +195,38 @@ fn Reader.ends_count(self) -> Bool {
   @word() is "" | "s" | "sec" | "secs" | "seconds"
 }
 
-fn Reader.dated(edit self) -> Stamp? {
+// A date as it's written, which may not exist.
+data Date { year: Int?, month: Int, day: Int }
+
+fn Reader.full_date(edit self) -> Date? {
   year = try @field("", 4)
   separator = if @rest.starts_with("/") { "/" } else { "-" }
   month = try @field(separator, 2)
   day_of_month = try @field(separator, 2)
   if not (@eat("T") or @eat(" ")) { return none }
-  @time_on(year, month, day_of_month)
+  Date { year, month, day: day_of_month }
 }
 
-fn Reader.yearless(edit self) -> Stamp? {
+fn Reader.yearless_date(edit self) -> Date? {
   month = 1 + (try time.month_names.find_where(name => @rest.starts_with(name[..3])))
   @rest = @rest[3..]
   if not (@eat("  ") or @eat(" ")) { return none }
   day_of_month = @digits()
   if day_of_month.size > 2 or not @eat(" ") { return none }
-  @time_on(none, month, try day_of_month.to_int())
+  Date { year: none, month, day: try day_of_month.to_int() }
 }
 
-// Reads the time of day and any offset that follow a date.
-fn Reader.time_on(edit self, year: Int?, month: Int, day_of_month: Int) -> Stamp? {
+fn Reader.hour_and_minute(edit self) -> (Int, Int)? {
   _ = @eat(" ")  // An hour of one digit may be padded.
   hour_digits = @digits()
   if hour_digits.size > 2 { return none }
-  hour = try hour_digits.to_int()
-  minute = try @field(":", 2)
+  (try hour_digits.to_int(), try @field(":", 2))
+}
+
+// Reads the time of day and any offset that follow a date.
+fn Reader.time_on(edit self, written: Date) -> Stamp? {
+  Date { year, month, day: day_of_month } = written
+  (hour, minute) = try @hour_and_minute()
   seconds = try @field(":", 2)
   var ticks = @fraction((hour * 60 + minute) * 60 + seconds, ".,"), has_unread_marker = false
   if @marker(has_year: year is not none) is some(marker) {
