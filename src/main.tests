@@ -679,6 +679,12 @@ test "a stamp that's colored, indented or has no seconds is noted" with scenario
     """
 }
 
+test "Unicode's control characters are spelled out, and no others" with scenarios {
+  expect merged(["2026-07-01T12:00:00Z user \u{9b}2A paid £5 — ě\n"])
+    == "  2026-07-01 12:00:00.000000 .. 12:00:00.999999  a:1  "
+      + "2026-07-01T12:00:00Z user \\xc2\\x9b2A paid £5 — ě"
+}
+
 // What follows makes up a true history, writes it down as three machines would, and checks the
 // printed timeline against the truth. It calls none of the program's own code.
 
