@@ -148,6 +148,9 @@ fn line(label: [u8], message: [u8]) -> List<u8> {
   // No message can print a line feed, a carriage return or an escape.
   claim every byte in result[..result.size - 1] { byte >= ' ' or byte == '\t' }
 
+  // Nor can it print any of U+0080 to U+009F, some of which a terminal takes for an escape.
+  claim every at in 1..result.size { result[at - 1] != 0xc2 or result[at] is not 0x80..=0x9f }
+
   var text = concat([label, message])
   if text.any(is_control) { text = text.flat_map(spell_out) }
   text.push('\n')
