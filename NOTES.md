@@ -77,4 +77,5 @@ None.
 - Entries come by their earliest time, and then by their log's place on the command line. Those with
   no earliest time come first, and their logs may be in any order.
 - Messages keep their bytes, except that CR LF becomes LF, and ASCII control characters other than
-  tabs are spelled out, as in `\x1b`.
+  tabs are spelled out, as in `\x1b`. So are U+0080 to U+009F where they're written in UTF-8, as in
+  `\xc2\x9b`. A lone byte such as 0x9b is kept, since a log needn't be UTF-8.

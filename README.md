@@ -93,7 +93,7 @@ Proved, for every input on which the code finishes:
 - **Nothing is lost.** Unless a file is blank, its entries cover all of its bytes, with no gap or
   overlap. An entry's lines leave out only line feeds, and a carriage return before one
   (src/logs.stet). Its printed text has every one of those lines, whole and in order, with control
-  characters spelled out (src/report.stet).
+  characters other than tabs spelled out: ASCII's, and U+0080 to U+009F in UTF-8 (src/report.stet).
 - **Order.** The merged sequence has every entry once, and each file's entries in order
   (src/timeline.stet). Unless writing fails, each of its rows is handed over for printing once, in
   that order (src/report.stet).

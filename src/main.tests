@@ -58,6 +58,10 @@ table Piece | written: Str | printed: Str {
   overwrite | "\r]"        | "\\x0d]"
   separator | "\u{1f}"     | "\\x1f"
   delete    | "\u{7f}"     | "\\x7f"
+  padding   | "\u{80}"     | "\\xc2\\x80"
+  command   | "\u{9f}"     | "\\xc2\\x9f"
+  no_break  | "\u{a0}"     | "\u{a0}"
+  caron     | "ě"          | "ě"
 }
 
 test "every line of a message is printed as it was written" (

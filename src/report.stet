@@ -141,7 +141,7 @@ fn time_text(instant: Instant) -> Text {
   "{clock}.{(micros % stamps.second).zero_pad(6)}"
 }
 
-// ASCII's control characters are spelled out, since on a terminal they could overwrite a bracket.
+// Control characters are spelled out, since on a terminal they could overwrite a bracket.
 fn line(label: [u8], message: [u8]) -> List<u8> {
   claim result == printed(label, message)
 
@@ -152,28 +152,71 @@ fn line(label: [u8], message: [u8]) -> List<u8> {
   claim every at in 1..result.size { result[at - 1] != 0xc2 or result[at] is not 0x80..=0x9f }
 
   var text = concat([label, message])
-  if text.any(is_control) { text = text.flat_map(spell_out) }
+  if text.any(may_begin_control) {
+    text = spell_out(text)
+  } else {
+    proof is_left_alone(text, text.size)
+  }
+
   text.push('\n')
   text
 }
 
-fn spell_out(byte: u8) -> List<u8> {
-  claim result == spelled(byte)
+fn spell_out(text: [u8]) -> List<u8> {
+  claim result == spelled_until(text, text.size)
+  claim is_safe_to_print(result)
 
-  if is_control(byte) { concat(["\\x{byte.hex(2)}"]) } else { [byte] }
+  var shown = List<u8>()
+  for at, byte in text {
+    invariant shown == spelled_until(text, at)
+    invariant is_safe_to_print(shown)
+    invariant if shown.last() == 0xc2 { at > 0 and text[at - 1] == 0xc2 }
+
+    if is_in_control(text, at) { shown.extend("\\x{byte.hex(2)}") } else { shown.push(byte) }
+  }
+
+  shown
 }
 
-fn is_control(byte: u8) -> Bool { (byte < ' ' and byte != '\t') or byte == 0x7f }
+fn may_begin_control(byte: u8) -> Bool { is_ascii_control(byte) or byte == 0xc2 }
+
+fn is_ascii_control(byte: u8) -> Bool { (byte < ' ' and byte != '\t') or byte == 0x7f }
+
+// In UTF-8, U+0080 to U+009F are 0xc2 and then the character's own number.
+fn is_in_control(text: [u8], at: Size) -> Bool {
+  is_ascii_control(text[at])
+    or text[at..] is [0xc2, 0x80..=0x9f, ..]
+    or (at > 0 and text[at - 1..] is [0xc2, 0x80..=0x9f, ..])
+}
+
+spec fn is_safe_to_print(text: [u8]) -> Bool {
+  (every byte in text { byte >= ' ' or byte == '\t' })
+    and every at in 1..text.size { text[at - 1] != 0xc2 or text[at] is not 0x80..=0x9f }
+}
 
 spec fn printed(label: [u8], message: [u8]) -> [u8] {
-  (label + message).flat_map(byte => spelled(byte)) + ['\n']
+  spelled_until(label + message, label.size + message.size) + ['\n']
 }
 
-spec fn spelled(byte: u8) -> [u8] {
+spec fn spelled_until(text: [u8], end: Int) -> [u8] {
+  if 0 < end <= text.size { spelled_until(text, end - 1) + spelled(text, end - 1) } else { [] }
+}
+
+spec fn spelled(text: [u8], at: Int) -> [u8] {
+  byte = text.get(at) else return []
   digits = "0123456789abcdef".bytes
-  if byte is 0..=8 | 10..=31 | 127 {
+  if byte is 0..=8 | 10..=31 | 127
+      or (byte == 194 and text.get(at + 1) is some(128..=159))
+      or (byte is 128..=159 and text.get(at - 1) == 194) {
     ['\\', 'x', digits[byte / 16], digits[byte % 16]]
   } else {
     [byte]
   }
+}
+
+proof fn is_left_alone(text: [u8], end: Int) {
+  require 0 <= end <= text.size, every byte in text { not may_begin_control(byte) }
+  claim spelled_until(text, end) == text[..end]
+
+  if end > 0 { is_left_alone(text, end - 1) }
 }

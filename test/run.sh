@@ -24,6 +24,10 @@ printf '2026-07-01 13:00:00 caf\351\n' | expect_exit 0 "$PROGRAM" /dev/stdin --z
 expect_text out '2026-07-01 12:00:00.000000 .. 12:00:00.999999'
 expect_text out "$(printf 'caf\351')"
 
+# Half of a control character's UTF-8 is printed as it is.
+printf '[1.0] \233 \302\302\233\233 \302' | expect_exit 0 "$PROGRAM" /dev/stdin
+expect_text out "$(printf '\233 \302\\xc2\\x9b\233 \302')"
+
 expect_exit 2 "$PROGRAM" missing
 expect_text err 'no such file or folder'
 
