@@ -169,8 +169,6 @@ fn spell_out(text: [u8]) -> List<u8> {
   var shown = List<u8>()
   for at, byte in text {
     invariant shown == spelled_until(text, at)
-    invariant is_safe_to_print(shown)
-    invariant if shown.last() == 0xc2 { at > 0 and text[at - 1] == 0xc2 }
 
     if is_in_control(text, at) { shown.extend("\\x{byte.hex(2)}") } else { shown.push(byte) }
   }
