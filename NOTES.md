@@ -1,7 +1,9 @@
 # Notes
 
 ## Open questions about the spec
-None.
+- **Should "the time falls" be noted below a stamp that names the second pass?** After `01:10:00 GMT`
+  or `01:10:00 EST`, a bare `01:20:00` is rightly put in the second pass, but gets that note though
+  nothing falls. The alternative is to give it only where the written time falls.
 
 ## Rules that must always hold
 1. Every entry appears once, with all of its lines together.

@@ -111,7 +111,8 @@ Only tested:
 - the header's notes, a bracket's wording, and each row's label: its `|`, its range and its place
 - the code that joins the proved parts, and that a row which is handed over really is printed
 
-Two tests check the whole command on drawn incidents. One compares the timeline with the history
+Two kinds of test check the whole command on drawn incidents. One compares the timeline with the history
 that really happened. The other compares it, or the refusal, with a slow, plain model's
-(src/model.tests), using --near, --slack, undeclared reboots, damaged stamps, seven zones and
-evidence that's wrong. Its incidents last for hours, so longer logs are left to src/years.tests.
+(src/model.tests), using --near, --slack, undeclared reboots, damaged and ignored stamps, small falls,
+the names of passes, seven zones and evidence that's wrong. Its incidents last for hours, so longer
+logs are left to src/years.tests.
