@@ -1,9 +1,11 @@
 # Notes
 
 ## Open questions about the spec
-- **Should "the time falls" be noted below a stamp that names the second pass?** After `01:10:00 GMT`
-  or `01:10:00 EST`, a bare `01:20:00` is rightly put in the second pass, but gets that note though
-  nothing falls. The alternative is to give it only where the written time falls.
+- **Should a name under `%Z` help to find a missing year?** In London, `Mar 28 12:00 BST` can be in
+  2027 but not in 2026. The year is found as it is without `--format`, so if the matches allow both,
+  it stays open, and no name is checked. The alternative is to let a name rule out a year.
+- **What should `BST` under `%Z` do in a log with no `--zone`?** It exits with 2 and asks for the zone,
+  as any local time does. The alternative is to exit with 1, as for a wrong name.
 
 ## Rules that must always hold
 1. Every entry appears once, with all of its lines together.
@@ -17,12 +19,17 @@
    exception holds here too.
 7. A fall of one second or less never, by itself, begins a boot or settles a repeated hour.
 8. An ignored stamp changes no range: whatever time it names, every range is the same.
+9. A stamp that a pattern reads gives the same ranges, brackets and contradictions as that time,
+   equally precise, in a built-in form.
+10. Whatever the pattern, a timeline has every line once, whole, and in its file's order.
 
 ## Other rules
 - Stamps are taken as right to their last digit, unless `--slack` says otherwise, and lines are always
   taken as in true order. So a fall of more than a second is taken as the clocks going back inside a
   repeated hour, and as a reboot in a count. The output notes both. Such a reboot counts as much as
   a declared one, so a fall from 5000 s to 100 s puts the next entry at least 100 s later.
+- "The time falls" isn't noted where a stamp above is in the second pass of that same repeated hour by
+  its own offset or its zone's name.
 - A fall is measured as written, from the highest stamp since the last reboot or change of the
   clocks. One of a second or less is refused if it would begin a boot or rule out a first pass,
   whatever the matches say. A stamp that names its own pass isn't refused for that, but a fall from
@@ -68,6 +75,17 @@
   So is one with a stamp of any kind after spaces, tabs or color codes, and one that begins, after any
   of those, with a date, an hour and minutes but no seconds. So, with `--uptime`, is a line that
   begins with digits that run on, as in `0x7f`, `250ms` or `10.0.0.1`.
+- With `--format`, a line that fits no pattern gets that note if it begins with any built-in stamp. A
+  bare count doesn't, and nor does a file's first line, which is an entry with no usable stamp.
+- In a pattern, each field takes all that it can, and gives nothing back to let the rest fit. So `%m%d`
+  doesn't fit `11`, and `%z` doesn't fit `+05:300`. A count has no sign.
+- A pattern's run of spaces needs at least one space, and fits no tab. Those on both sides of a `%*` may
+  share one run, so `a %* b` fits `a  b`, but not `a b`.
+- The word for `%Z` can't follow a letter, or run on into a letter, a digit or `_`. Right after `%*`, it
+  can't follow a digit or `_` either. `Z` is a name like any other there. A name that both passes of a
+  repeated hour have is right, and settles neither. The name in an unusable stamp isn't checked.
+- `%m` and `%b` are one field, so a pattern can't have both.
+- A stamp with no seconds has its zone's offset at the start of its minute.
 - A stamp right after two or more NULs, as a power cut leaves, begins an entry even in the middle of a
   line. LOG:LINE then means the last entry that begins on that line, but `--ignore-stamp` takes every
   entry that has a part of it.
