@@ -93,6 +93,15 @@ fn offset_of_reading(source: Source, earliest: Int) -> zone.Offset {
   rules.offset_at(Moment.epoch() + (earliest + source.slack) * 1us)
 }
 
+// Returns all of the second pass of the repeated hour that a stamp is in.
+pub fn whole_second_pass(source: Source, repeated: Readings) -> Span {
+  rules = source.zone else panic("only a zone repeats an hour")
+  first = Moment.epoch() + (repeated.first.earliest + source.slack) * 1us
+  change = rules.next_change(first) else panic("the clocks go back between the passes")
+  length = repeated.second.earliest - repeated.first.earliest
+  Span { earliest: change.micros(), latest: change.micros() + length - 1 }
+}
+
 // Says whether only a small fall rules out the first pass of a repeated hour. `reached` is where
 // the reading of the highest stamp above begins.
 fn is_jitter(source: Source, reading: Readings, reached: Int) -> Bool {

@@ -660,6 +660,43 @@ test "a pass is named only by a whole word, one space after the time" with scena
     .contains("2026-11-01 05:30:00.000000 .. {latest}:30:00.999999")
 }
 
+test "no fall is noted below a stamp that names the second pass" with scenarios {
+  a = "2026-11-01 01:10:00 EST ready\n2026-11-01 01:20:00 done\n"
+  expect merged([a], "--zone America/New_York") == """
+      2026-11-01 06:10:00.000000 .. 06:10:00.999999  a:1  2026-11-01 01:10:00 EST ready
+      2026-11-01 06:20:00.000000 .. 06:20:00.999999  a:2  2026-11-01 01:20:00 done
+    """
+}
+
+// Returns the places in the note "the time falls", as in "a:2 and 1 more".
+fn noted_falls(output: Str) -> Text {
+  output.lines()
+    .filter_map(line => match line.cut_text(": the time falls") {
+      (places, some(_)) => places.trim_prefix("# ")
+      else => none
+    })
+    .join("")
+}
+
+test "a fall is noted unless a stamp above names that very pass" with scenarios {
+  (times, places) = each(
+    ("{each("01:00:00 EST", "01:10:00-05:00", "06:10:00Z")},01:20:00", ""),
+    ("01:50:00,01:10:00 EST,01:60:00,01:20:00,01:30:00 EST,01:40:00", ""),
+    ("01:59:59 EST,02:00:01,01:59:59,02:00:01,01:59:59", ""),
+    ("01:59:59 EDT,01:10:00", "a:2"),
+    ("01:50:00,01:10:00,01:20:00 EST,01:30:00", "a:2"),
+    ("{each("02:00:00", "07:00:00Z")},01:59:59", "a:2"),
+  )
+
+  a = times.split(',').map(clock => "2026-11-01 {clock}\n").join("")
+  expect noted_falls(merged([a], "--zone America/New_York --slack 2s")) == places
+}
+
+test "a pass that's named in one year hides no fall in the next" with scenarios {
+  a = "2026-10-25 01:10:00 GMT\n2026-10-25 01:20:00\n2027-10-31 01:50:00\n2027-10-31 01:10:00"
+  expect noted_falls(merged([a], "--zone Europe/London")) == "a:4"
+}
+
 test "a name that both passes have settles neither" with scenarios {
   expect merged(["2014-10-26 01:30:00 MSK"], "--zone Europe/Moscow").contains("which pass")
 }

@@ -1,4 +1,5 @@
 // The notes at the top of the merged log, which say what was inferred and what was left open.
+import ./clocks
 import ./evidence { Timing }
 import ./sources { Source }
 import ./spans { Readings, Span }
@@ -51,7 +52,7 @@ fn about_boots(source: Source, timing: Timing) -> List<Remark> {
 }
 
 fn about_stamps(source: Source, timing: Timing) -> List<Remark> {
-  falls = find_falls(timing.readings)
+  falls = find_falls(source, timing.readings)
   [
     remark_on(
       source,
@@ -90,12 +91,17 @@ fn remark_on(source: Source, text: Str, applies_to_entry: fn(Size) -> Bool) -> R
 }
 
 // Returns the entries at which line order first rules out the first pass of a repeated hour. The
-// entry that does so may be several lines up.
-fn find_falls(readings: [Readings]) -> Set<Size> {
+// entry that does so may be several lines up. Below a stamp that names the second pass, nothing is
+// inferred, so those entries are left out.
+fn find_falls(source: Source, readings: [Readings]) -> Set<Size> {
   var falls = Set<Size>(), reached = -spans.horizon
+  var named_pass: Span? = none, searched: Size = 0
   for at, reading in readings {
     if reading.first.latest < reached {
-      falls.add(at)
+      pass = clocks.whole_second_pass(source, reading)
+      if readings[searched..at].any(above => names_pass(source, above, pass)) { named_pass = pass }
+      searched = at
+      if named_pass != pass { falls.add(at) }
       reached = reading.first.earliest
     }
 
@@ -103,6 +109,12 @@ fn find_falls(readings: [Readings]) -> Set<Size> {
   }
 
   falls
+}
+
+// In a repeated hour, only an offset or a zone's name leaves a stamp with one reading.
+fn names_pass(source: Source, readings: Readings, pass: Span) -> Bool {
+  not readings.is_repeated()
+    and pass.earliest <= readings.first.earliest + source.slack <= pass.latest
 }
 
 fn is_unsettled(readings: Readings, range: Span) -> Bool {
