@@ -78,11 +78,17 @@ pub fn parse(line: [u8], format: Format) -> Stamp? {
 pub fn capitals_after(line: [u8]) -> [u8]? {
   var reader = Reader { rest: line }
   _ = try reader.stamp(try detect(line))
-  if not reader.eat(" ") { return none }
+  if reader.eat(" ") { leading_capitals(reader.rest) } else { none }
+}
 
-  word = reader.word()
-  runs_on = reader.rest.decode_char(word.size) is some((next, _)) and unicode.is_letter(next)
-  if word.is_empty() or runs_on or word.any(byte => byte is not 'A'..='Z') { none } else { word }
+// Returns the word that begins a text, if all of it is capital letters.
+pub fn leading_capitals(text: [u8]) -> [u8]? {
+  size = text.skip(0, capital_set)
+  if size == 0 { return none }
+
+  runs_on = text.decode_char(size) is some((next, _))
+    and (unicode.is_letter(next) or next is '0'..='9' | '_')
+  if runs_on { none } else { text[..size] }
 }
 
 // Reads a text that's all one stamp, with a year and an offset.
@@ -102,7 +108,8 @@ pub fn parse_offset(text: [u8]) -> Int? {
 
 pub const byte_order_mark: [u8; 3] = [0xef, 0xbb, 0xbf]
 const narrow_space = "\u{202f}"
-const digit_set = ascii_set("0123456789")
+pub const digit_set = ascii_set("0123456789")
+const capital_set = ascii_set_where(c => c is 'A'..='Z')
 const color_set = ascii_set("0123456789;")
 const word_set = ascii_set_where(c => c is 'a'..='z' | 'A'..='Z' | '0'..='9' | '_')
 
