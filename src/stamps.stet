@@ -106,6 +106,20 @@ pub fn parse_offset(text: [u8]) -> Int? {
   if reader.rest.is_empty() { offset } else { none }
 }
 
+// Reads a text that's all one number of seconds. Returns none if it's longer than the calendar.
+pub fn parse_seconds(text: [u8]) -> Ticks? {
+  var reader = Reader { rest: text }
+  seconds = try reader.digits().parse_digits_max(10, calendar_seconds)
+  reader.fraction(seconds, ".,")
+}
+
+// Returns a line without the byte-order mark and the NULs that may come before its stamp.
+pub fn without_debris(line: [u8]) -> [u8] {
+  var reader = Reader { rest: line }
+  reader.skip_debris()
+  reader.rest
+}
+
 pub const byte_order_mark: [u8; 3] = [0xef, 0xbb, 0xbf]
 const narrow_space = "\u{202f}"
 pub const digit_set = ascii_set("0123456789")
