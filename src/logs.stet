@@ -1,6 +1,8 @@
 // Divides a file into entries. A line with a stamp begins an entry, and the lines below it that
 // have none belong to it.
 import time
+import ./formats
+import ./patterns { Pattern }
 import ./refusals { Refusal }
 import ./stamps { Format, Stamp }
 
@@ -25,8 +27,15 @@ spec fn divides(entries: [Entry], size: Int) -> Bool {
     and every at in 1..entries.size { entries[at - 1].start < entries[at].start }
 }
 
-// Unless a format is given, the file's first stamp decides it.
-pub fn parse(name: Str, take bytes: List<u8>, given_format: Format? = none) -> LogFile {
+// Unless a format or some patterns are given, the file's first stamp decides the format.
+pub fn parse(
+  name: Str,
+  take bytes: List<u8>,
+  given_format: Format? = none,
+  patterns: [Pattern] = [],
+) -> LogFile {
+  require given_format is none or patterns.is_empty()
+
   // Nothing of the file is lost, unless it's blank after any byte-order mark.
   claim if succeeds {
     result.bytes == old bytes
@@ -39,8 +48,13 @@ pub fn parse(name: Str, take bytes: List<u8>, given_format: Format? = none) -> L
   while start < bytes.size {
     line = first_line(bytes[start..])
     if start == 0 or bytes[start - 1] == '\n' { line_count += 1 }
-    if format is none { format = stamps.detect(line) }
-    stamp = if format is some(known) { stamps.parse(line, known) } else { none }
+    stamp = if patterns.is_empty() {
+      if format is none { format = stamps.detect(line) }
+      if format is some(known) { stamps.parse(line, known) } else { none }
+    } else {
+      formats.read(patterns, line)?.stamp
+    }
+
     if stamp is not none and entries.size == 1 and is_blank(bytes[..start]) {
       entries[0].stamp = stamp  // Blank lines at the top aren't an entry of their own.
     } else if stamp is not none or entries.is_empty() {
@@ -58,6 +72,7 @@ pub fn parse(name: Str, take bytes: List<u8>, given_format: Format? = none) -> L
       return LogFile { name, entries: [], line_count: 0, foreign_lines, bytes: [] }
     }
 
+    if not patterns.is_empty() { fail Refusal.unusable("{name}: no line fits its --format") }
     fail Refusal.unusable("{name}: no line begins with a stamp in a known format")
   }
 

@@ -175,3 +175,25 @@ test "a bare count is noted only in a log of bare counts, and only a color code 
   expect parse("a", text.bytes, format).foreign_lines
     == if format == :any_number { [2] } else { [] }
 }
+
+test "a line that fits no pattern is noted if it begins with a built-in stamp" (leads: List<Lead>) {
+  lead = leads.map(part => part.text).join("")
+  lines = ["2026-10-25 01:30:00", "Oct 25 01:30:00", "[ 5.25]", "2026-10-25 01:30", "404", "t=x"]
+  text = "t=5{lines.map(line => "\n{lead}{line}").join("")}"
+  log = parse("a", text.bytes, patterns: [patterns.parse("t=%u")])
+  expect log.entries.size == 1
+  expect log.foreign_lines == [2, 3, 4, 5]
+}
+
+test "under a pattern, a file's top and its power cuts make the same entries" (
+  top: List<Line>,
+  parts: List<Part>,
+  has_mark: Bool,
+) {
+  mark = if has_mark { "\u{feff}" } else { "" }
+  text = "{mark}{top.map(line => line.text).join("")}[1.0]{parts.map(part => part.text).join("")}"
+  for pattern in ["[%u]", "%*[%u]", "%*%u%*"] {
+    expect parse("a", text.bytes, patterns: [patterns.parse(pattern)]).entries
+      == parse("a", text.bytes).entries
+  }
+}

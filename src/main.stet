@@ -14,6 +14,7 @@ import ./stamps { Format }
 // An EVENT is LOG:LINE, or a time such as 2026-10-25T01:30:00Z.
 data Options {
   files: List<cli.File>,
+  formats: List<Text>,  // how this log's stamps are written, such as %d.%m.%Y %H:%M:%S
   zones: List<Text>,  // the zone of local times: Europe/London, +02:00 or a POSIX TZ rule
   years: List<Text>,  // the year of the first usable stamp, if it has none
   slacks: List<Text>,  // how far each stamp may be off, such as 2s
@@ -26,6 +27,7 @@ data Options {
 
 Options is cli.Cli {
   files as "LOG",
+  formats as "--format LOG=PATTERN",
   zones as "--zone [LOG=]ZONE",
   years as "--year [LOG=]YEAR",
   slacks as "--slack [LOG=]LENGTH",
@@ -42,6 +44,11 @@ fn read_sources(options: Options) -> List<Source> {
   years = sources.values_by_log("--year", options.years, names)
   slacks = sources.values_by_log("--slack", options.slacks, names)
   uptime_logs = options.uptime_logs.map(name => sources.find_log(names, name))
+  patterns = sources.patterns_by_log(options.formats, names)
+  if uptime_logs.first_where(log => not patterns[log].is_empty()) is some(log) {
+    fail Refusal.unusable("{names[log]} can't have both --format and --uptime")
+  }
+
   var found = List<Source>(), seen = List<io.Stat>()
   for at, file in options.files {
     stat = io.stat(file.path()) else fail io.error(file.path(), :missing)
@@ -51,7 +58,8 @@ fn read_sources(options: Options) -> List<Source> {
 
     seen.push(stat)
     format: Format? = if uptime_logs.has(at) { :any_number } else { none }
-    var source = Source { log: logs.parse(names[at], io.reader(file.path()).read_all(), format) }
+    bytes = io.reader(file.path()).read_all()
+    var source = Source { log: logs.parse(names[at], bytes, format, patterns[at]) }
     if zones[at] is some(text) { source.zone = sources.parse_zone(text) }
     if years[at] is some(text) { source.year = sources.parse_year(text) }
     if slacks[at] is some(text) { source.slack = sources.parse_tolerance(text) }

@@ -3,6 +3,7 @@ import time
 import tzdata
 import zone { Zone }
 import ./logs { LogFile }
+import ./patterns { Pattern }
 import ./refusals { Refusal }
 import ./stamps
 
@@ -78,6 +79,28 @@ pub fn values_by_log(option: Str, uses_of_option: [Text], names: [Text]) -> List
 
   List.filled_by(names.size, log => values.get(log) else values.get(none))
 }
+
+// Takes each use of --format, and returns each log's patterns in the order given.
+pub fn patterns_by_log(uses_of_option: [Text], names: [Text]) -> List<List<Pattern>> {
+  var by_log = names.map(_ => List<Pattern>())
+  for argument in uses_of_option {
+    (name, some(text)) = argument.cut('=') else fail bad_format(argument, "it needs LOG= first")
+    log = find_log(names, name) catch :unusable(reason) { fail bad_format(argument, reason) }
+    pattern = patterns.parse(text) catch e { fail bad_format(argument, e.reason) }
+    if by_log[log].first() is some(first) and first.kind != pattern.kind {
+      fail bad_format(
+        argument,
+        "it {pattern.kind.description}, but the log's first pattern {first.kind.description}",
+      )
+    }
+
+    by_log[log].push(pattern)
+  }
+
+  by_log
+}
+
+fn bad_format(argument: Str, reason: Str) -> Refusal { :unusable("--format {argument}: {reason}") }
 
 pub fn parse_zone(text: Str) -> Zone {
   if tzdata.load(text) is some(named) { return named }
