@@ -16,6 +16,7 @@ pub fn read_log(source: Source, first_year: Int?) -> List<Readings> {
     readings.push(read_entry(source, at, first_year.map(year => year + count)))
   }
 
+  if source.log.has_patterns { check_zone_names(source, readings) }
   check_line_order(source, readings)
   readings
 }
@@ -38,15 +39,36 @@ pub fn read_entry(source: Source, entry: Size, missing_year: Int?) -> Readings {
   Readings.only(spans.all_time)
 }
 
-// Returns the one pass of a repeated hour that the word after a stamp names, as BST does in London.
+// Returns the one pass of a repeated hour that a stamp's word names, as BST does in London.
 fn named_pass(source: Source, entry: Size, readings: Readings) -> Span? {
   if not readings.is_repeated() { return none }
 
-  word = try source.log.capitals_after_stamp(entry)
+  log = source.log
+  word = try if log.has_patterns { log.zone_name(entry) } else { log.capitals_after_stamp(entry) }
   names_first = offset_of_reading(source, readings.first.earliest).name.bytes == word
   names_second = offset_of_reading(source, readings.second.earliest).name.bytes == word
   if names_first == names_second { return none }
   if names_first { readings.first } else { readings.second }
+}
+
+// This isn't part of `read_entry`, where a wrong name would rule out every year, and a match would
+// get the blame.
+fn check_zone_names(source: Source, readings: [Readings]) {
+  for at, reading in readings {
+    is_stamp_used = reading.first != spans.all_time
+    if not is_stamp_used { continue }
+
+    word = source.log.zone_name(at) else continue
+    first = offset_of_reading(source, reading.first.earliest).name
+    if first.bytes == word { continue }
+
+    // A word that named just the second pass would have left that as the only reading.
+    second = offset_of_reading(source, reading.second.earliest).name
+    expected = if first == second { first } else { "{first} or {second}" }
+    fail Refusal.contradiction(
+      "{source.log.place(at)} is stamped {word.utf8_lossy()}, but its zone's name at that time is {expected}"
+    )
+  }
 }
 
 pub type WallProblem = no_zone | no_such_date | skipped
@@ -89,7 +111,7 @@ fn offsets_at(rules: Zone, date: time.Date, ticks: Ticks) -> (Int, Int) {
 
 // Returns the offset that a log's zone has at the stamp whose reading begins at `earliest`.
 fn offset_of_reading(source: Source, earliest: Int) -> zone.Offset {
-  rules = source.zone else panic("only a zone repeats an hour")
+  rules = source.zone else panic("a local time is read only with a zone")
   rules.offset_at(Moment.epoch() + (earliest + source.slack) * 1us)
 }
 

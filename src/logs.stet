@@ -10,12 +10,18 @@ import ./stamps { Format, Stamp }
 // the text above a file's first stamp has no stamp, and an entry whose stamp is ignored.
 pub data Entry { start: Size, line: Size, stamp: Stamp? }
 
+// From entry `first` on, the stamps have this word under %Z. It seldom changes, so it isn't kept
+// with every stamp.
+data NameRun { first: Size, word: List<u8>? }
+
 pub type LogFile {
   pub readonly name: Text,
   pub readonly entries: List<Entry>,
   pub readonly line_count: Size,
   // Lines that begin with a stamp in another format than the file's, and so begin no entry.
   pub readonly foreign_lines: List<Size>,
+  pub readonly has_patterns: Bool = false,
+  zone_names: List<NameRun> = [],
   bytes: List<u8>,
 }
   claim divides(@entries, @bytes.size)
@@ -43,24 +49,25 @@ pub fn parse(
       or ((old bytes) is [0xef, 0xbb, 0xbf, ..] and (old bytes)[3..].trim().is_empty())
   }
 
-  var entries = List<Entry>(), foreign_lines = List<Size>()
+  has_patterns = not patterns.is_empty()
+  var entries = List<Entry>(), foreign_lines = List<Size>(), zone_names = List<NameRun>()
   var format = given_format, start: Size = 0, line_count: Size = 0
   while start < bytes.size {
     line = first_line(bytes[start..])
     if start == 0 or bytes[start - 1] == '\n' { line_count += 1 }
-    stamp = if patterns.is_empty() {
-      if format is none { format = stamps.detect(line) }
-      if format is some(known) { stamps.parse(line, known) } else { none }
-    } else {
-      formats.read(patterns, line)?.stamp
-    }
-
+    found = if has_patterns { formats.read(patterns, line) } else { none }
+    if format is none and not has_patterns { format = stamps.detect(line) }
+    stamp = if format is some(known) { stamps.parse(line, known) } else { found?.stamp }
     if stamp is not none and entries.size == 1 and is_blank(bytes[..start]) {
       entries[0].stamp = stamp  // Blank lines at the top aren't an entry of their own.
     } else if stamp is not none or entries.is_empty() {
       entries.push(Entry { start, line: line_count, stamp })
     } else if stamps.resembles_stamp(line, format) {
       foreign_lines.push(line_count)
+    }
+
+    if found is not none {
+      keep_zone_name(edit zone_names, entries.size - 1, found?.zone_name)
     }
 
     start += line.size
@@ -72,11 +79,19 @@ pub fn parse(
       return LogFile { name, entries: [], line_count: 0, foreign_lines, bytes: [] }
     }
 
-    if not patterns.is_empty() { fail Refusal.unusable("{name}: no line fits its --format") }
+    if has_patterns { fail Refusal.unusable("{name}: no line fits its --format") }
     fail Refusal.unusable("{name}: no line begins with a stamp in a known format")
   }
 
-  LogFile { name, entries, line_count, foreign_lines, bytes }
+  LogFile { name, entries, line_count, foreign_lines, has_patterns, zone_names, bytes }
+}
+
+fn keep_zone_name(edit runs: List<NameRun>, entry: Size, word: [u8]?) {
+  if last_word(runs) != word { runs.push(NameRun { first: entry, word }) }
+}
+
+fn last_word(runs: [NameRun]) -> [u8]? {
+  if runs is [.., run] and run.word is some(word) { word[..] } else { none }
 }
 
 fn is_blank(text: [u8]) -> Bool {
@@ -142,6 +157,11 @@ pub fn LogFile.capitals_after_stamp(self, entry: Size) -> [u8]? {
   stamps.capitals_after(
     first_line((text.strip_prefix(stamps.byte_order_mark) else text).trim_start())
   )
+}
+
+// Returns the word under %Z in an entry's stamp, unless it's UTC or GMT.
+pub fn LogFile.zone_name(self, entry: Size) -> [u8]? {
+  last_word(@zone_names[..@zone_names.partition_point(run => run.first <= entry)])
 }
 
 // Names an entry for the user, as in app.log:12.

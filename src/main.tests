@@ -696,7 +696,8 @@ test "a pass that's named in one year hides no fall in the next" with scenarios 
 }
 
 test "a name that both passes have settles neither" with scenarios {
-  expect merged(["2014-10-26 01:30:00 MSK"], "--zone Europe/Moscow").contains("which pass")
+  format = each("", "--format 'a=%Y-%m-%d %H:%M:%S %Z'")
+  expect merged(["2014-10-26 01:30:00 MSK"], "--zone Europe/Moscow {format}").contains("which pass")
 }
 
 test "a rule's own names settle its repeated hour" with scenarios {
@@ -811,6 +812,75 @@ test "a line is read by the first pattern that fits, or joins the entry above" w
       2026-10-25 01:10:00.000000 .. 01:10:00.999999  a:5  25.10.2026 01:10:00 saved
       2026-10-25 02:00:00.500000 .. 02:00:00.599999  a:6  1.1.2020 00:00:00 relayed 25 OCT 2026 02:00:00,5 done
     """
+}
+
+test "a pattern reads a zone's name, a clock of twelve hours and whole minutes" with scenarios {
+  pager = """
+    11/1/2026 12:05 am EDT paged
+    11/1/2026  1:30 AM EST acked
+    11/1/2026  6:00 PM UTC closed
+    """
+  csv = """
+    20261101,13:00:30,200,GET
+    20261101,13:01:00.5,200,GET
+    """
+  options = """
+    --zone America/New_York
+    --format 'pager=%m/%d/%Y %H:%M %p %Z'
+    --format csv=%Y%m%d,%H:%M:%S,
+    """
+  expect merged([pager, csv], options, ["pager", "csv"]) == """
+      2026-11-01 04:05:00.000000 .. 04:05:59.999999  pager:1  11/1/2026 12:05 am EDT paged
+      2026-11-01 06:30:00.000000 .. 06:30:59.999999  pager:2  11/1/2026  1:30 AM EST acked
+    [ order uncertain between files: 2 entries
+    | 2026-11-01 18:00:00.000000 .. 18:00:59.999999  pager:3  11/1/2026  6:00 PM UTC closed
+    | 2026-11-01 18:00:30.000000 .. 18:00:30.999999  csv:1    20261101,13:00:30,200,GET
+    ]
+      2026-11-01 18:01:00.500000 .. 18:01:00.599999  csv:2    20261101,13:01:00.5,200,GET
+    """
+}
+
+test "a name that the zone doesn't have at that time is refused" with scenarios {
+  (stamp, word, expected) = each(
+    ("Wed Jul  1 14:00:00", each("CEST", "Z"), "BST"),
+    ("Sun Oct 25 01:30:00", "EST", "BST or GMT"),
+    ("Sun Oct 25 02:00:00", "BST", "GMT"),
+  )
+
+  a = "Wed Jul  1 12:00:00 BST 2026 start\n{stamp} {word} 2026 end\n"
+  year = each(" %Y'", "' --year 2026", "' --match a:1 2026-07-01T11:00:00Z")
+  options = "--zone Europe/London --format 'a=%* %b %d %H:%M:%S %Z{year} {each("", "--slack 2h")}"
+  expect refused([a], options)
+    == "1: a:2 is stamped {word}, but its zone's name at that time is {expected}"
+  expect merged([a], "{options} --ignore-stamp a:2").contains("# a:2: no usable stamp")
+}
+
+test "a name is checked only in a stamp that's used, and needs a zone" with scenarios {
+  format = "--format 'a=%b %d %H:%M %Z'"
+  expect merged(["Feb 30 12:00 EST"], "{format} --zone UTC --year 2026").contains("no usable stamp")
+  expect merged(["Jul 1 12:00 EST"], "{format} --zone UTC").contains("nothing settles the year")
+  expect merged(
+    ["Jul 1 12:00 {each("UTC", "GMT")}"],
+    "{format} --year 2026 {each("", "--zone Europe/London")}",
+  ).starts_with("  2026-07-01 12:00:00.000000 .. 12:00:59.999999")
+  expect refused(["Jul 1 12:00 BST"], "{format} --year 2026")
+    == "2: a:1 has a local time, so give its zone with --zone"
+}
+
+test "under a pattern, only %Z names a pass" with scenarios {
+  (a, earliest, latest) = each(
+    ("{each("", "\n \n", "\u{feff}", "cut\u{0}\u{0}")} EST 2026-11-01 01:30:00 EDT", "06", "06"),
+    (" EDT 2026-11-01 01:30:00 EST", "05", "05"),
+    (
+      "{each("", " EDT 2026-11-01 00:00:00\n")}2026-11-01 01:30:00 {each("EST", "UTC")}",
+      "05",
+      "06",
+    ),
+  )
+
+  formats = "--format 'a= %Z %Y-%m-%d %H:%M:%S' --format 'a=%Y-%m-%d %H:%M:%S'"
+  expect merged([a], "--zone America/New_York {formats}")
+    .contains("2026-11-01 {earliest}:30:00.000000 .. {latest}:30:00.999999")
 }
 
 test "mistakes in a --format are refused" with scenarios {
