@@ -58,6 +58,7 @@ pub data Logbook {
   slack: Int,
   is_year_given: Bool,
   entries: List<Entry> = [],
+  needs_format: Bool = false,  // its stamps aren't in a built-in form
 }
 
 pub type Event = entry(log: Size, entry: Size) | time(shown: Int, unit: Int)
@@ -151,6 +152,23 @@ pub fn Incident.add_words(edit self, seed: u64) {
   }
 }
 
+// Has most logs write the same times in forms that only --format reads.
+pub fn Incident.use_formats(edit self, seed: u64) {
+  var rng = random.new(seed)
+  for edit log in @logs { log.needs_format = rng.below(4) > 0 }
+}
+
+// Leaves the seconds out of the local times that --format reads.
+pub fn Incident.drop_seconds(edit self) {
+  for edit log in @logs {
+    if not (log.needs_format and log.style is :local | :yearless) { continue }
+    log.unit = minute
+    for edit entry in log.entries {
+      entry.shown = entry.shown.map(shown => shown / minute * minute)
+    }
+  }
+}
+
 fn Incident.draw_entry(self, edit rng: Rng, log: Logbook, now: Int, edit boot: Int) -> Entry {
   var entry = Entry {
     truth: now,
@@ -218,12 +236,15 @@ fn fraction_text(micros: Int, unit: Int) -> Text {
 fn Logbook.stamp_text(self, entry: Size) -> Text {
   shown = (@entries[entry].shown else @entries[entry].ignored) else {
     if entry == 0 and @entries.size > 1 { return "cut off" }
+    if @needs_format { return damaged_unusual_stamp(@style) }
     return match @style {
       :utc | :local => "2026-06-30 23:59:60"
       :yearless => "Feb 30 12:00:00"
       :uptime => "[99999999999999.0]"
     }
   }
+
+  if @needs_format { return @unusual_stamp_text(shown) }
 
   fraction = fraction_text(shown, @unit)
   match @style {
@@ -232,6 +253,34 @@ fn Logbook.stamp_text(self, entry: Size) -> Text {
     :yearless => "{clock_text("%b %e %T", shown)}{fraction}"
     :uptime => "[{shown / second}{fraction}]"
   }
+}
+
+fn Logbook.unusual_stamp_text(self, shown: Int) -> Text {
+  fraction = fraction_text(shown, @unit)
+  seconds = if @unit == minute { "" } else { ":%S{fraction}" }
+  match @style {
+    :utc if @unit == 1000 => "n=5 t={shown / 1000}"
+    :utc | :uptime => "n=5 t={shown / second}{fraction}"
+    :local => clock_text("[bob] [%-d/%b/%Y %-I:%M{seconds} %p", shown)
+    :yearless => clock_text("I%m%d %H:%M{seconds}", shown)
+  }
+}
+
+table damaged_unusual_stamp(style: Style) -> Str {
+  :utc or :uptime => "t=999999999999999"
+  :local          => "[30/Jun/2026 13:00:00 PM"
+  :yearless       => "I1301 12:00:00"
+}
+
+fn Logbook.patterns(self) -> List<Text> {
+  times = match @style {
+    :utc => return [if @unit == 1000 { "%*t=%Q" } else { "%*t=%s" }]
+    :uptime => return ["%*t=%u"]
+    :local => ["%*[%d/%b/%Y %H:%M:%S %p", "%*[%d/%b/%Y %H:%M %p"]
+    :yearless => ["I%m%d %H:%M:%S", "I%m%d %H:%M"]
+  }
+
+  times.map(pattern => "{pattern} %Z") + times.map(pattern => "{pattern}")
 }
 
 pub fn Logbook.place(self, entry: Size) -> Text {
@@ -269,7 +318,12 @@ pub fn Incident.options(self) -> Text {
   var options: List<Text> = ["--zone {@place.zone}"]
   for log in @logs {
     if log.slack > 0 { options.push("--slack {log.name}={log.slack}us") }
-    if log.style == :uptime and log.unit == second { options.push("--uptime {log.name}") }
+    if log.needs_format {
+      for pattern in log.patterns() { options.push("--format '{log.name}={pattern}'") }
+    } else if log.style == :uptime and log.unit == second {
+      options.push("--uptime {log.name}")
+    }
+
     if log.style == :yearless
         and log.is_year_given
         and log.entries.filter_map(entry => entry.shown).first() is some(shown) {

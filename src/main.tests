@@ -1114,6 +1114,38 @@ test "with words after the stamps, the command agrees with the model" with scena
   check_against_model(incident)
 }
 
+test "with patterns, names under %Z and whole minutes, the command agrees with the model"
+    with scenarios {
+  seed = u64(each(0..400))
+  var incident = if each(true, false) { incidents.draw(seed) } else { incidents.draw_jitter(seed) }
+  incident.use_formats(seed + 1000)
+  if seed % 2 == 0 { incident.drop_seconds() }
+  if seed % 3 == 0 { incident.add_words(seed + 2000) }
+  check_against_model(incident)
+}
+
+// Returns all that the command says of an incident, but for the text of its entries' first lines.
+fn without_stamps(incident: incidents.Incident) -> CommandResult {
+  var outcome = run_incident(incident)
+  for log in incident.logs {
+    for at in 0..log.entries.size {
+      outcome.stdout = outcome.stdout.replace("{log.lines(at)[0]}\n", "\n")
+    }
+  }
+
+  outcome
+}
+
+test "a time gives the same ranges, brackets, notes and refusals by a pattern as in a built-in form"
+    with scenarios {
+  seed = u64(each(0..300))
+  var incident = if each(true, false) { incidents.draw(seed) } else { incidents.draw_jitter(seed) }
+  if seed % 3 == 0 { incident.spoil_stamps(seed + 2000) }
+  built_in = without_stamps(incident)
+  incident.use_formats(seed + 1000)
+  expect without_stamps(incident) == built_in
+}
+
 test "those incidents reach each kind of outcome" with scenarios {
   set_time_limit(120s)
   outcomes = List.filled_by(1000, seed => run_incident(incidents.draw(u64(seed))))

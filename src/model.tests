@@ -98,7 +98,8 @@ fn stamp_spans(incident: Incident, log: Logbook, shown: Int, word: Text?) -> Lis
   }
 
   named = instants.filter(instant => word is not none and place.name_at(instant) == word)
-  passes = if named.size == 1 { named } else { instants }
+  must_be_named = log.needs_format and log.style != :utc and word is not none
+  passes = if named.size == 1 or must_be_named { named } else { instants }
   passes.map(instant => (instant - log.slack, instant + log.unit - 1 + log.slack))
 }
 
