@@ -66,7 +66,8 @@ fn check_zone_names(source: Source, readings: [Readings]) {
     second = offset_of_reading(source, reading.second.earliest).name
     expected = if first == second { first } else { "{first} or {second}" }
     fail Refusal.contradiction(
-      "{source.log.place(at)} is stamped {word.utf8_lossy()}, but its zone's name at that time is {expected}"
+      "{source.log.place(at)} is stamped {word.utf8_lossy()}, "
+        + "but its zone's name at that time is {expected}"
     )
   }
 }
@@ -115,13 +116,14 @@ fn offset_of_reading(source: Source, earliest: Int) -> zone.Offset {
   rules.offset_at(Moment.epoch() + (earliest + source.slack) * 1us)
 }
 
-// Returns all of the second pass of the repeated hour that a stamp is in.
-pub fn whole_second_pass(source: Source, repeated: Readings) -> Span {
-  rules = source.zone else panic("only a zone repeats an hour")
-  first = Moment.epoch() + (repeated.first.earliest + source.slack) * 1us
-  change = rules.next_change(first) else panic("the clocks go back between the passes")
+// Says whether a stamp's own offset or zone name puts it in the second pass of the hour that
+// `repeated` is in.
+pub fn names_second_pass(source: Source, stamp: Readings, repeated: Readings) -> Bool {
   length = repeated.second.earliest - repeated.first.earliest
-  Span { earliest: change.micros(), latest: change.micros() + length - 1 }
+  start = stamp.first.earliest
+  not stamp.is_repeated()
+    and (start - repeated.second.earliest).abs() < length
+    and offset_of_reading(source, start - length).seconds > offset_of_reading(source, start).seconds
 }
 
 // Says whether only a small fall rules out the first pass of a repeated hour. `reached` is where

@@ -695,6 +695,11 @@ test "a pass that's named in one year hides no fall in the next" with scenarios 
   expect noted_falls(merged([a], "--zone Europe/London")) == "a:4"
 }
 
+test "a fall is noted though the clocks go back after the calendar's end in UTC" with scenarios {
+  a = "9999-12-31 22:50:00\n9999-12-31 22:10:00"
+  expect noted_falls(merged([a], "--zone AAA5BBB,J100,J365/23")) == "a:2"
+}
+
 test "a name that both passes have settles neither" with scenarios {
   format = each("", "--format 'a=%Y-%m-%d %H:%M:%S %Z'")
   expect merged(["2014-10-26 01:30:00 MSK"], "--zone Europe/Moscow {format}").contains("which pass")

@@ -94,14 +94,15 @@ fn remark_on(source: Source, text: Str, applies_to_entry: fn(Size) -> Bool) -> R
 // entry that does so may be several lines up. Below a stamp that names the second pass, nothing is
 // inferred, so those entries are left out.
 fn find_falls(source: Source, readings: [Readings]) -> Set<Size> {
-  var falls = Set<Size>(), reached = -spans.horizon
-  var named_pass: Span? = none, searched: Size = 0
+  var falls = Set<Size>(), reached = -spans.horizon, searched: Size = 0
   for at, reading in readings {
     if reading.first.latest < reached {
-      pass = clocks.whole_second_pass(source, reading)
-      if readings[searched..at].any(above => names_pass(source, above, pass)) { named_pass = pass }
-      searched = at
-      if named_pass != pass { falls.add(at) }
+      // The search stops at a stamp that names the pass, since that may serve later entries too.
+      while searched < at and not clocks.names_second_pass(source, readings[searched], reading) {
+        searched += 1
+      }
+
+      if searched == at { falls.add(at) }
       reached = reading.first.earliest
     }
 
@@ -109,12 +110,6 @@ fn find_falls(source: Source, readings: [Readings]) -> Set<Size> {
   }
 
   falls
-}
-
-// In a repeated hour, only an offset or a zone's name leaves a stamp with one reading.
-fn names_pass(source: Source, readings: Readings, pass: Span) -> Bool {
-  not readings.is_repeated()
-    and pass.earliest <= readings.first.earliest + source.slack <= pass.latest
 }
 
 fn is_unsettled(readings: Readings, range: Span) -> Bool {
