@@ -50,6 +50,45 @@ no seconds stays in the message above, with a note.
 In a repeated hour, the zone's name for one pass settles it, as in `2026-10-25 01:30:00.123 BST` with
 `--zone Europe/London`.
 
+## Other stamps: `--format LOG=PATTERN`
+In a log with a pattern, a line begins an entry just when the pattern fits its start. LOG ends at the
+first `=`. Only what the pattern names is read, and the whole line is printed.
+
+| Log | A line begins | Option |
+|-|-|-|
+| Access log | `10.0.0.1 - - [01/Jul/2026:07:00:00 -0500]` | `--format 'access.log=%*[%d/%b/%Y:%H:%M:%S %z]'` |
+| JSON lines | `{"level":50,"time":1782907201250,` | `--format 'api.json={%*"time":%Q'` |
+| | `{"time":"2026-07-01T12:00:02.5Z",` | `--format 'api.json={%*"time":"%Y-%m-%dT%H:%M:%S%z'` |
+| Kubernetes | `I0701 12:00:03.000001` | `--format 'kube.log=I%m%d %H:%M:%S'`, and again with `W`, `E` and `F` for `I` |
+| Redis | `1:M 01 Jul 2026 12:00:04.123` | `--format 'redis.log=%*:%* %d %b %Y %H:%M:%S'` |
+| auditd | `type=SYSCALL msg=audit(1782907205.120:45):` | `--format 'audit.log=%*msg=audit(%s:'` |
+
+| Part | Fits |
+|-|-|
+| `%Y` | The year: four digits. Without it, the year comes from `--year` or a match. |
+| `%m`, `%d`, `%H` | Month, day, hour: two digits if there are two, else one. |
+| `%b` | The month: `Jan` to `Dec`, in any case. |
+| `%M`, `%S` | Minutes, seconds: two digits. Without `%S`, a stamp covers its whole minute. |
+| `%p` | `AM` or `PM`, in any case. The hour is then 1 to 12. |
+| `%z` | `Z`, or an offset such as `+01`, `-0500` or `+05:30`. |
+| `%Z` | A whole word of capitals. `UTC` and `GMT` are offsets. Any other is a contradiction, unless it's the name that the log's `--zone` has at that time. It settles a repeated hour. |
+| `%s`, `%Q` | Seconds, or whole milliseconds, since 1970 in UTC. |
+| `%u` | Seconds since boot. |
+| `%*` | The shortest text, perhaps none, that lets the rest fit. |
+| `%%` | `%` |
+
+- A run of spaces fits any run of spaces, and other characters fit themselves. Neither `%*` nor the
+  pattern may end between two digits.
+- `%S`, `%s` and `%u` take any fraction after a point, and `%S` after a comma too, unless that
+  character comes next in the pattern.
+- A pattern has `%s`, `%Q` or `%u` as its only field, or else a month, day, hour and minutes, with any
+  of `%Y`, `%S`, `%p`, and `%z` or `%Z`. No field comes twice.
+- A log may have several patterns, and each line is read by the first that fits. They must be of one
+  kind: with a year (as `%s` and `%Q` are), without one, or since boot.
+- A line that fits but names no time, such as month 13, is an entry with no usable stamp. One that
+  fits no pattern joins the entry above, with a note if it begins with a built-in stamp.
+- Every other option works on these logs, except `--uptime`.
+
 ## Evidence
 Line order is always evidence. Each option adds more, and can be repeated. Without `LOG=`, a value
 is for all the logs. An EVENT is `LOG:LINE`, or a time such as `2026-10-25T01:30:00Z`.
@@ -79,6 +118,9 @@ lines or matches at fault), 2 for a bad option or file, and 3 if output was lost
 - A reboot whose count doesn't fall isn't seen. Declare it with `--reboot`.
 - ` -1000 credits` after a stamp is read as an offset, and with `--uptime` the line `404 Not Found` is
   read as a count. `--ignore-stamp` is the way out.
+- A pattern that begins with `%*` also fits a stamp that a message quotes, and one for JSON takes the
+  first key that fits, however deeply it's nested.
+- `--format` can't name a log whose file name has `=` in it.
 - Logs are held in memory. Three million entries (156 MB) took about 3 s and 800 MB.
 
 ## What's proved, and what's tested
@@ -91,9 +133,12 @@ Proved, for every input on which the code finishes:
   by more than precision and slack explain, and nowhere else. A log's boots are refused just when
   one would begin at an undeclared fall of a second or less (src/boots.stet).
 - **Nothing is lost.** Unless a file is blank, its entries cover all of its bytes, with no gap or
-  overlap. An entry's lines leave out only line feeds, and a carriage return before one
-  (src/logs.stet). Its printed text has every one of those lines, whole and in order, with control
-  characters other than tabs spelled out: ASCII's, and U+0080 to U+009F in UTF-8 (src/report.stet).
+  overlap, whatever its patterns. An entry's lines leave out only line feeds, and a carriage return
+  before one (src/logs.stet). Its printed text has every one of those lines, whole and in order, with
+  control characters other than tabs spelled out: ASCII's, and U+0080 to U+009F in UTF-8
+  (src/report.stet).
+- **A pattern's hour.** Given the number under `%H`, and any AM or PM, the hour is the one at which a
+  clock shows them, and there's none just when no clock does (src/formats.stet).
 - **Order.** The merged sequence has every entry once, and each file's entries in order
   (src/timeline.stet). Unless writing fails, each of its rows is handed over for printing once, in
   that order (src/report.stet).
@@ -104,6 +149,8 @@ Proved, for every input on which the code finishes:
 Only tested:
 - reading stamps and options, which line begins an entry, which stamps are ignored, and what a
   stamp means in its zone
+- that a pattern fits as a slow search would (src/fitting.tests), that it doesn't stall on a long line
+  (test/formats.sh), and that a time gives the same answers by a pattern as in a built-in form
 - finding years, and refusing a stamp that runs backward, that names a skipped time, or whose small
   fall would settle a repeated hour
 - that the solver finishes, and naming the matches that conflict
@@ -114,5 +161,5 @@ Only tested:
 Two kinds of test check the whole command on drawn incidents. One compares the timeline with the history
 that really happened. The other compares it, or the refusal, with a slow, plain model's
 (src/model.tests), using --near, --slack, undeclared reboots, damaged and ignored stamps, small falls,
-the names of passes, seven zones and evidence that's wrong. Its incidents last for hours, so longer
-logs are left to src/years.tests.
+the names of passes, patterns, seven zones and evidence that's wrong. Its incidents last for hours, so
+longer logs are left to src/years.tests.

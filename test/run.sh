@@ -40,6 +40,22 @@ expect_exit 0 "$PROGRAM" app.log syslog dmesg --zone app.log=Europe/London --zon
   --near app.log:3 syslog:2 5s --match dmesg:2 syslog:2 --match dmesg:4 syslog:3
 diff merged.txt out
 
+# The patterns in README.md.
+echo '10.0.0.1 - - [01/Jul/2026:07:00:00 -0500] "GET /" 200' > access.log
+printf '%s\n' '{"level":50,"time":1782907201250,"n":1}' '{"time":"2026-07-01T12:00:02.5Z","n":2}' > api.json
+echo 'I0701 12:00:03.000001       7 main.go:12] sync' > kube.log
+echo '1:M 01 Jul 2026 12:00:04.123 * Ready' > redis.log
+echo 'type=SYSCALL msg=audit(1782907205.120:45): success=yes' > audit.log
+expect_exit 0 "$PROGRAM" access.log api.json kube.log redis.log audit.log --zone UTC --year 2026 \
+  --format 'access.log=%*[%d/%b/%Y:%H:%M:%S %z]' \
+  --format 'api.json={%*"time":%Q' --format 'api.json={%*"time":"%Y-%m-%dT%H:%M:%S%z' \
+  --format 'kube.log=I%m%d %H:%M:%S' \
+  --format 'redis.log=%*:%* %d %b %Y %H:%M:%S' \
+  --format 'audit.log=%*msg=audit(%s:'
+for seconds in 00.000000 01.250000 02.500000 03.000001 04.123000 05.120000; do
+  expect_text out "  2026-07-01 12:00:$seconds .. "
+done
+
 expect_exit 1 "$PROGRAM" dmesg --match dmesg:1 dmesg:2
 expect_text err 'rule out --match dmesg:1 dmesg:2'
 
