@@ -1,11 +1,12 @@
 # Notes
 
 ## Open questions about the spec
-- **Should a name under `%Z` help to find a missing year?** In London, `Mar 28 12:00 BST` can be in
-  2027 but not in 2026. The year is found as it is without `--format`, so if the matches allow both,
-  it stays open, and no name is checked. The alternative is to let a name rule out a year.
-- **What should `BST` under `%Z` do in a log with no `--zone`?** It exits with 2 and asks for the zone,
-  as any local time does. The alternative is to exit with 1, as for a wrong name.
+- **How should `--display-zone` write a time that its clocks show twice?** The ticket's layout has no
+  offsets. So in London, 00:30 to 01:30 UTC on 2026-10-25 would be `01:30:00.000000 .. 01:30:00.999999`,
+  which passes an open hour off as one second, and a settled pass would look the same. Rules 3 and 4
+  come first, so just those bounds get their offset: `01:30:00.000000+01:00 .. 01:30:00.999999+00:00`.
+  The alternatives are the zone's name, which both passes may share, or a note at the top, which a
+  quoted row would lose.
 
 ## Rules that must always hold
 1. Every entry appears once, with all of its lines together.
@@ -22,6 +23,7 @@
 9. A stamp that a pattern reads gives the same ranges, brackets and contradictions as that time,
    equally precise, in a built-in form.
 10. Whatever the pattern, a timeline has every line once, whole, and in its file's order.
+11. With any display zone, the same entries come in the same order, inside the same brackets.
 
 ## Other rules
 - Stamps are taken as right to their last digit, unless `--slack` says otherwise, and lines are always
@@ -53,7 +55,10 @@
 - Matches settle a year only if they bound a stamped entry of the log from below and one from above,
   and just one year puts every stamp inside the range that the other evidence gives its entry.
 - Time is counted in whole microseconds. Stamps are taken as cut short, and not rounded.
-- A bound outside the years 0 to 9999 is printed as `?`.
+- A bound is printed as `?` if its date in the display zone, which is UTC unless one is given, is
+  outside the years 0 to 9999. So one that's `?` in UTC may have a date in another zone.
+- `--display-zone` is checked before any log is read, and is refused if it's given twice, even with the
+  same zone.
 - An entry is never before its own boot, whatever the slack. A line with no count that's just above a
   new boot may be from either side of the reboot, unless `--reboot` declares it.
 - Boots that add up to more than 10,000 years, over all the logs, are refused.
@@ -84,6 +89,7 @@
 - The word for `%Z` can't follow a letter, or run on into a letter, a digit or `_`. Right after `%*`, it
   can't follow a digit or `_` either. `Z` is a name like any other there. A name that both passes of a
   repeated hour have is right, and settles neither. The name in an unusable stamp isn't checked.
+- `BST` under `%Z` in a log with no `--zone` exits with 2 and asks for the zone, as any local time does.
 - `%m` and `%b` are one field, so a pattern can't have both.
 - A stamp with no seconds has its zone's offset at the start of its minute.
 - A stamp right after two or more NULs, as a power cut leaves, begins an entry even in the middle of a

@@ -115,6 +115,8 @@ lines or matches at fault), 2 for a bad option or file, and 3 if output was lost
 - In a log with no years, a silence of a year or more isn't seen, and a match that shows one is
   refused.
 - A log whose year is open isn't checked, so a stamp that runs backward or a wrong match passes.
+- A name under `%Z` doesn't help to find a year. In London, `Mar 28 12:00 BST` can be in 2027 but not
+  in 2026, yet if the matches allow both, the year stays open.
 - A reboot whose count doesn't fall isn't seen. Declare it with `--reboot`.
 - ` -1000 credits` after a stamp is read as an offset, and with `--uptime` the line `404 Not Found` is
   read as a count. `--ignore-stamp` is the way out.
