@@ -1,9 +1,8 @@
 // Writes the merged log. A line's first column is always ours, so no message can fake a bracket.
+import ./display
 import ./evidence { Timing }
 import ./remarks
 import ./sources { Source }
-import ./spans { Instant, Span }
-import ./stamps
 import ./timeline { Row, is_certain_cut }
 
 const range_width = "2026-10-25 00:30:00.000000 .. 00:30:00.999999".size
@@ -111,34 +110,8 @@ fn entry_text(sources: [Source], row: Row, gutter: Str, place_width: Int) -> Lis
 }
 
 fn label_text(sources: [Source], row: Row, gutter: Str, place_width: Int) -> Text {
-  range = range_text(row.range).pad_end(range_width)
+  range = display.range_text(row.range).pad_end(range_width)
   "{gutter} {range}  {sources[row.log].log.place(row.entry).pad_end(place_width)}  "
-}
-
-// The date is left off the latest time when it's the same as the earliest's.
-fn range_text(range: Span) -> Text {
-  earliest = instant_text(range.earliest)
-  is_one_day = range.earliest.floor_div(stamps.day) == range.latest.floor_div(stamps.day)
-  latest = if is_one_day and range.is_dated() {
-    time_text(range.latest)
-  } else {
-    instant_text(range.latest)
-  }
-
-  "{earliest} .. {latest}"
-}
-
-fn instant_text(instant: Instant) -> Text {
-  date = spans.date_of(instant) else return "?"
-  "{date} {time_text(instant)}"
-}
-
-fn time_text(instant: Instant) -> Text {
-  micros = instant.floor_mod(stamps.day)
-  seconds = micros / stamps.second
-  clock =
-    "{(seconds / 3600).zero_pad(2)}:{(seconds / 60 % 60).zero_pad(2)}:{(seconds % 60).zero_pad(2)}"
-  "{clock}.{(micros % stamps.second).zero_pad(6)}"
 }
 
 // Control characters are spelled out, since on a terminal they could overwrite a bracket.
