@@ -1,29 +1,60 @@
-// Writes a range of instants as dates and times of day.
+// Writes a range of instants as a zone's dates and times of day.
+import time
+import zone { Zone }
+import ./refusals { Refusal }
+import ./sources
 import ./spans { Instant, Span }
 import ./stamps
 
-// The date is left off the latest time when it's the same as the earliest's.
-pub fn range_text(range: Span) -> Text {
-  earliest = instant_text(range.earliest)
-  is_one_day = range.earliest.floor_div(stamps.day) == range.latest.floor_div(stamps.day)
-  latest = if is_one_day and range.is_dated() {
-    time_text(range.latest)
-  } else {
-    instant_text(range.latest)
+// `name` is as the user typed it. The default has no `rules`, so it costs no lookups.
+pub type DisplayZone { pub readonly name: Text, rules: Zone? }
+
+pub fn DisplayZone.utc() -> DisplayZone { DisplayZone { name: "UTC", rules: none } }
+
+pub fn DisplayZone.parse(text: Str) -> DisplayZone {
+  rules = sources.parse_zone(text) catch :unusable(reason) {
+    fail Refusal.unusable("--display-zone {reason}")
   }
 
-  "{earliest} .. {latest}"
+  DisplayZone { name: text, rules }
 }
 
-fn instant_text(instant: Instant) -> Text {
-  date = spans.date_of(instant) else return "?"
-  "{date} {time_text(instant)}"
+// The date is left off the latest time when it's the same as the earliest's.
+pub fn DisplayZone.range_text(self, range: Span) -> Text {
+  earliest = @clock_time(range.earliest)
+  latest = @clock_time(range.latest)
+  end = if latest is some(shown) and earliest?.date == shown.date {
+    shown.time_text()
+  } else {
+    bound_text(latest)
+  }
+
+  "{bound_text(earliest)} .. {end}"
 }
 
-fn time_text(instant: Instant) -> Text {
-  micros = instant.floor_mod(stamps.day)
-  seconds = micros / stamps.second
-  clock =
-    "{(seconds / 3600).zero_pad(2)}:{(seconds / 60 % 60).zero_pad(2)}:{(seconds % 60).zero_pad(2)}"
-  "{clock}.{(micros % stamps.second).zero_pad(6)}"
+// What a zone's clocks show. `micros` counts from midnight.
+type ClockTime { date: time.Date, micros: Int }
+
+// Returns none if the zone's date is outside the years 0 to 9999, whatever the date is in UTC.
+fn DisplayZone.clock_time(self, instant: Instant) -> ClockTime? {
+  rules = @rules else return ClockTime.at(instant, 0)
+  ClockTime.at(instant, rules.offset_at(Moment.epoch() + instant * 1us).seconds)
+}
+
+fn ClockTime.at(instant: Instant, offset: zone.OffsetSeconds) -> ClockTime? {
+  shifted = try Instant.of(instant + offset * stamps.second)
+  ClockTime { date: try spans.date_of(shifted), micros: shifted.floor_mod(stamps.day) }
+}
+
+fn bound_text(bound: ClockTime?) -> Text {
+  shown = bound else return "?"
+  "{shown.date} {shown.time_text()}"
+}
+
+fn ClockTime.time_text(self) -> Text {
+  "{clock_text(@micros / stamps.second)}.{(@micros % stamps.second).zero_pad(6)}"
+}
+
+fn clock_text(seconds: Int) -> Text {
+  "{(seconds / 3600).zero_pad(2)}:{(seconds / 60 % 60).zero_pad(2)}:{(seconds % 60).zero_pad(2)}"
 }

@@ -2,6 +2,7 @@
 import cli
 import io
 import system
+import ./display { DisplayZone }
 import ./evidence
 import ./logs
 import ./matches
@@ -10,7 +11,7 @@ import ./report
 import ./sources { Source }
 import ./stamps { Format }
 
-// Merges logs into one timeline in UTC, and brackets the entries whose order can't be known.
+// Merges logs into one timeline, and brackets the entries whose order can't be known.
 // An EVENT is LOG:LINE, or a time such as 2026-10-25T01:30:00Z.
 data Options {
   files: List<cli.File>,
@@ -23,6 +24,7 @@ data Options {
   uptime_logs: List<Text>,  // this log's lines begin with a bare count of seconds since boot
   reboots: List<Text>,  // this entry is the first after a reboot
   ignored: List<Text>,  // the stamps of the entries that have these lines are wrong
+  display_zone: Text?,  // write the ranges in this zone's time instead of UTC. It isn't evidence
 } where files.size > 0, "name at least one log"
 
 Options is cli.Cli {
@@ -35,7 +37,8 @@ Options is cli.Cli {
   near as "--near EVENT EVENT LENGTH",
   uptime_logs as "--uptime LOG",
   reboots as "--reboot LOG:LINE",
-  ignored as "--ignore-stamp LOG:LINE[-LAST]"
+  ignored as "--ignore-stamp LOG:LINE[-LAST]",
+  display_zone as "--display-zone ZONE"
 }
 
 fn read_sources(options: Options) -> List<Source> {
@@ -78,11 +81,16 @@ fn report_error(exit_code: u8, message: Str) -> u8 {
 }
 
 fn run(options: Options) -> u8 {
+  display_zone = match options.display_zone {
+    some(text) => DisplayZone.parse(text)
+    none => DisplayZone.utc()
+  }
+
   given = read_sources(options) catch io.Error(e) { fail Refusal.unusable("{e}") }
   same = options.same.map(((one, other)) => matches.parse(given, one, other))
   near = options.near.map(((one, other, length)) => matches.parse(given, one, other, length))
   timings = evidence.weigh(given, same + near)
-  io.with_stdout(add => report.write(given, timings, add)) catch e {
+  io.with_stdout(add => report.write(given, timings, display_zone, add)) catch e {
     return report_error(3, "the output is incomplete: {e}")
   }
 
@@ -90,7 +98,7 @@ fn run(options: Options) -> u8 {
 }
 
 fn main() -> u8 {
-  options = cli.read<Options>("untangle") catch e { return cli.report(e) }
+  options = cli.read<Options>("untangle", reject_repeats: true) catch e { return cli.report(e) }
   run(options) catch refusal {
     match refusal {
       :contradiction(message) => report_error(1, message)

@@ -1,5 +1,5 @@
 // Writes the merged log. A line's first column is always ours, so no message can fake a bracket.
-import ./display
+import ./display { DisplayZone }
 import ./evidence { Timing }
 import ./remarks
 import ./sources { Source }
@@ -7,8 +7,12 @@ import ./timeline { Row, is_certain_cut }
 
 const range_width = "2026-10-25 00:30:00.000000 .. 00:30:00.999999".size
 
-pub fn write<E>(sources: [Source], timings: [Timing], add: fn([u8]) fails E) {
-  add("# Each entry's earliest and latest possible time, in UTC. ? means that there's no bound.\n")
+// What the labels of all the rows have in common.
+type Layout { zone: DisplayZone, place_width: Int }
+
+pub fn write<E>(sources: [Source], timings: [Timing], zone: DisplayZone, add: fn([u8]) fails E) {
+  add("# Each entry's earliest and latest possible time, in {zone.name}. ")
+  add("? means that there's no bound.\n")
   var place_width = 0
   for at, source in sources {
     for remark in remarks.about(source, timings[at]) { add(line("# ", remark)) }
@@ -17,11 +21,12 @@ pub fn write<E>(sources: [Source], timings: [Timing], add: fn([u8]) fails E) {
     }
   }
 
-  write_rows(sources, timeline.merge(timings.map(timing => timing.ranges)), place_width, add)
+  layout = Layout { zone, place_width }
+  write_rows(sources, timeline.merge(timings.map(timing => timing.ranges)), layout, add)
 }
 
 // A claim can't name the calls of `add`, so print only through the three helpers below.
-fn write_rows<E>(sources: [Source], rows: [Row], place_width: Int, add: fn([u8]) fails E) {
+fn write_rows<E>(sources: [Source], rows: [Row], layout: Layout, add: fn([u8]) fails E) {
   // Each row is written once, in order.
   claim before write_entry(row: row) { rows.get(write_entry.calls.size) == row }
   claim if succeeds { write_entry.calls.size == rows.size and not is_in_bracket() }
@@ -53,7 +58,7 @@ fn write_rows<E>(sources: [Source], rows: [Row], place_width: Int, add: fn([u8])
 
     members = rows[group.start..group.end]
     if members is [only] {
-      write_entry(sources, only, " ", place_width, add)
+      write_entry(sources, only, " ", layout, add)
       continue
     }
 
@@ -61,7 +66,7 @@ fn write_rows<E>(sources: [Source], rows: [Row], place_width: Int, add: fn([u8])
     for done, row in members {
       invariant write_entry.calls.size == group.start + done
 
-      write_entry(sources, row, "|", place_width, add)
+      write_entry(sources, row, "|", layout, add)
     }
 
     close_bracket(add)
@@ -76,26 +81,20 @@ fn open_bracket<E>(size: Size, add: fn([u8]) fails E) {
 
 fn close_bracket<E>(add: fn([u8]) fails E) { add("]\n") }
 
-fn write_entry<E>(
-  sources: [Source],
-  row: Row,
-  gutter: Str,
-  place_width: Int,
-  add: fn([u8]) fails E,
-) {
-  add(entry_text(sources, row, gutter, place_width))
+fn write_entry<E>(sources: [Source], row: Row, gutter: Str, layout: Layout, add: fn([u8]) fails E) {
+  add(entry_text(sources, row, gutter, layout))
 }
 
-fn entry_text(sources: [Source], row: Row, gutter: Str, place_width: Int) -> List<u8> {
+fn entry_text(sources: [Source], row: Row, gutter: Str, layout: Layout) -> List<u8> {
   // Every line of the entry is printed, whole and in order, and with nothing between them.
   claim if sources[row.log].log.lines_of(row.entry) returns lines
-      and label_text(sources, row, gutter, place_width) returns label
+      and label_text(sources, row, gutter, layout) returns label
       and gutter.pad_end(label.char_count()) returns indent {
     result == printed(label, lines[0]) + lines[1..].flat_map(rest => printed(indent, rest))
   }
 
   lines = sources[row.log].log.lines_of(row.entry)
-  label = label_text(sources, row, gutter, place_width)
+  label = label_text(sources, row, gutter, layout)
   var text = line(label, lines[0])
   indent = if lines.size > 1 { gutter.pad_end(label.char_count()) } else { "" }
   for at, rest in lines[1..] {
@@ -109,9 +108,9 @@ fn entry_text(sources: [Source], row: Row, gutter: Str, place_width: Int) -> Lis
   text
 }
 
-fn label_text(sources: [Source], row: Row, gutter: Str, place_width: Int) -> Text {
-  range = display.range_text(row.range).pad_end(range_width)
-  "{gutter} {range}  {sources[row.log].log.place(row.entry).pad_end(place_width)}  "
+fn label_text(sources: [Source], row: Row, gutter: Str, layout: Layout) -> Text {
+  range = layout.zone.range_text(row.range).pad_end(range_width)
+  "{gutter} {range}  {sources[row.log].log.place(row.entry).pad_end(layout.place_width)}  "
 }
 
 // Control characters are spelled out, since on a terminal they could overwrite a bracket.
