@@ -32,13 +32,36 @@ pub fn DisplayZone.range_text(self, range: Span) -> Text {
   "{bound_text(earliest)} .. {end}"
 }
 
-// What a zone's clocks show. `micros` counts from midnight.
-type ClockTime { date: time.Date, micros: Int }
+// What a zone's clocks show.
+type ClockTime {
+  date: time.Date,
+  micros: Int,                         // since midnight
+  offset: zone.OffsetSeconds? = none,  // says which pass this is, if the clocks show it twice
+}
 
 // Returns none if the zone's date is outside the years 0 to 9999, whatever the date is in UTC.
 fn DisplayZone.clock_time(self, instant: Instant) -> ClockTime? {
   rules = @rules else return ClockTime.at(instant, 0)
-  ClockTime.at(instant, rules.offset_at(Moment.epoch() + instant * 1us).seconds)
+  moment = lookup_moment(instant)
+  offset = rules.offset_at(moment).seconds
+  shown = try ClockTime.at(instant, offset)
+
+  // With no offsets, a range from one pass of a repeated hour to the other would look settled.
+  is_repeated = rules.to_moment(rules.to_local(moment)) is :ambiguous(_, _)
+  if is_repeated { ClockTime { ..shown, offset } } else { shown }
+}
+
+// A Zone misses a change of the clocks that's outside the years 0 to 9999 in UTC, even if its own
+// date is inside them. So near either end it's asked about 400 years further in, where the dates,
+// the weekdays and the rules are the same.
+fn lookup_moment(instant: Instant) -> Moment {
+  moment = Moment.from_ms(instant.floor_div(1000))
+  four_centuries = 146_097 * 24h
+  match time.date(moment).year {
+    0 => moment + four_centuries
+    9999 => moment - four_centuries
+    else => moment
+  }
 }
 
 fn ClockTime.at(instant: Instant, offset: zone.OffsetSeconds) -> ClockTime? {
@@ -52,7 +75,14 @@ fn bound_text(bound: ClockTime?) -> Text {
 }
 
 fn ClockTime.time_text(self) -> Text {
-  "{clock_text(@micros / stamps.second)}.{(@micros % stamps.second).zero_pad(6)}"
+  text = "{clock_text(@micros / stamps.second)}.{(@micros % stamps.second).zero_pad(6)}"
+  if @offset is some(seconds) { text + offset_text(seconds) } else { text }
+}
+
+// Some zones had offsets that weren't whole minutes.
+fn offset_text(seconds: zone.OffsetSeconds) -> Text {
+  sign = if seconds < 0 { "-" } else { "+" }
+  "{sign}{clock_text(seconds.abs()).trim_suffix(":00")}"
 }
 
 fn clock_text(seconds: Int) -> Text {

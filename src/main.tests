@@ -989,6 +989,21 @@ test "a bound that's outside the calendar only in UTC is written" with scenarios
     .starts_with("  0000-01-01 00:00:00.000000 .. 00:00:00.999999  ")
 }
 
+test "a repeated hour that's open doesn't look settled in its own zone" with scenarios {
+  a = "2026-10-25 01:30:00\n  at x\n"
+  b = "2026-10-25T00:30:00Z\n2026-10-25T01:30:00Z\n2026-10-25T02:30:00Z\n"
+  expect merged_in("Europe/London", [a, b], "--zone Europe/London") == """
+    # a:1: the evidence doesn't settle which pass of a repeated hour this is
+    [ order uncertain between files: 3 entries
+    | 2026-10-25 01:30:00.000000+01:00 .. 01:30:00.999999+00:00  a:1  2026-10-25 01:30:00
+    |                                                                   at x
+    | 2026-10-25 01:30:00.000000+01:00 .. 01:30:00.999999+01:00  b:1  2026-10-25T00:30:00Z
+    | 2026-10-25 01:30:00.000000+00:00 .. 01:30:00.999999+00:00  b:2  2026-10-25T01:30:00Z
+    ]
+      2026-10-25 02:30:00.000000 .. 02:30:00.999999  b:3  2026-10-25T02:30:00Z
+    """
+}
+
 test "a display zone isn't evidence" with scenarios {
   expect refused(["2026-07-01 12:00:00 start\n"], "--display-zone Europe/London")
     == "2: a:1 has a local time, so give its zone with --zone"
