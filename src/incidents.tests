@@ -63,7 +63,14 @@ pub data Logbook {
 
 pub type Event = entry(log: Size, entry: Size) | time(shown: Int, unit: Int)
 pub data Tie { one: Event, other: Event, within: Int }
-pub data Incident { place: Place, is_honest: Bool, logs: List<Logbook>, ties: List<Tie> = [] }
+
+pub data Incident {
+  place: Place,
+  is_honest: Bool,
+  logs: List<Logbook>,
+  ties: List<Tie> = [],
+  is_shown_locally: Bool = false,  // its place is the display zone too
+}
 
 fn pick<T: Copy>(edit rng: Rng, choices: [T]) -> T { choices[rng.below(choices.size)] }
 
@@ -316,6 +323,7 @@ pub fn Incident.tie_text(self, tie: Tie) -> Text {
 
 pub fn Incident.options(self) -> Text {
   var options: List<Text> = ["--zone {@place.zone}"]
+  if @is_shown_locally { options.push("--display-zone {@place.zone}") }
   for log in @logs {
     if log.slack > 0 { options.push("--slack {log.name}={log.slack}us") }
     if log.needs_format {

@@ -1265,6 +1265,34 @@ test "a time gives the same ranges, brackets, notes and refusals by a pattern as
   expect without_stamps(incident) == built_in
 }
 
+test "with a display zone, the command agrees with the model" with scenarios {
+  seed = u64(each(0..400))
+  var incident = if each(true, false) { incidents.draw(seed) } else { incidents.draw_jitter(seed) }
+  incident.is_shown_locally = true
+  check_against_model(incident)
+}
+
+// Leaves out the first line, each row's range, and the indent of an entry's other lines.
+fn without_ranges(outcome: CommandResult) -> CommandResult {
+  lines = outcome.stdout.lines().map(line => {
+    if line.starts_with("# Each entry's") { return "#" }
+    if line[0] is '#' | '[' | ']' { return "{line}" }
+
+    (_, some(rest)) = line[2..].cut_text("  ") else panic("no gap after the range")
+    "{line[..2]}{rest.trim_start()}"
+  })
+
+  CommandResult { ..outcome, stdout: lines.join("\n") }
+}
+
+test "any display zone gives the same entries, order, brackets, notes and refusals" with scenarios {
+  incident = incidents.draw(u64(each(0..100)))
+  texts = incident.logs.map(log => log.text())
+  options = "{incident.options()} --display-zone {each(incidents.Place.all).zone}"
+  expect without_ranges(untangle(texts.map(text => text[..]), options))
+    == without_ranges(run_incident(incident))
+}
+
 test "those incidents reach each kind of outcome" with scenarios {
   set_time_limit(120s)
   outcomes = List.filled_by(1000, seed => run_incident(incidents.draw(u64(seed))))

@@ -182,10 +182,20 @@ pub fn ranges_of(incident: Incident) -> List<List<Range>>? {
 
 pub data Row { log: Size, entry: Size, range: Range }
 
-fn range_text(range: Range) -> Text {
-  ends = [range.earliest, range.latest].map(
-    end => end.map(micros => incidents.clock_text("%F %T%.6f", micros)) else "?"
-  )
+fn bound_text(incident: Incident, instant: Int) -> Text {
+  if not incident.is_shown_locally { return incidents.clock_text("%F %T%.6f", instant) }
+
+  place = incident.place
+  offset = place.offset_at(instant)
+  text = incidents.clock_text("%F %T%.6f", instant + offset)
+  set_back = place.offset_at(place.change() - 1) - place.offset_at(place.change())
+  is_repeated = place.change() - set_back <= instant < place.change() + set_back
+  sign = if offset < 0 { "-" } else { "+" }
+  if is_repeated { text + incidents.clock_text("{sign}%R", offset.abs()) } else { text }
+}
+
+fn range_text(incident: Incident, range: Range) -> Text {
+  ends = [range.earliest, range.latest].map(end => end.map(at => bound_text(incident, at)) else "?")
   "{ends[0]} .. {ends[1].trim_prefix("{ends[0].cut(' ').0} ")}"
 }
 
@@ -206,7 +216,8 @@ pub fn printed(incident: Incident, rows: [Row]) -> List<Text> {
 
     for row in rows[start..end] {
       log = incident.logs[row.log]
-      label = "{range_text(row.range).pad_end(45)}  {log.place(row.entry).pad_end(place_width)}"
+      range = range_text(incident, row.range)
+      label = "{range.pad_end(45)}  {log.place(row.entry).pad_end(place_width)}"
       for at, line in log.lines(row.entry) {
         lines.push("{gutter} {if at == 0 { label } else { " ".repeat(label.size) }}  {line}")
       }
