@@ -41,6 +41,12 @@ type ClockTime {
 
 // Returns none if the zone's date is outside the years 0 to 9999, whatever the date is in UTC.
 fn DisplayZone.clock_time(self, instant: Instant) -> ClockTime? {
+  claim if is_ordinary(instant) {
+    result is some(shown)
+      and shown.is_ahead_of(instant, @offset_at(instant))
+      and (shown.offset is none or shown.offset == @offset_at(instant))
+  }
+
   rules = @rules else return ClockTime.at(instant, 0)
   moment = lookup_moment(instant)
   offset = rules.offset_at(moment).seconds
@@ -55,6 +61,8 @@ fn DisplayZone.clock_time(self, instant: Instant) -> ClockTime? {
 // date is inside them. So near either end it's asked about 400 years further in, where the dates,
 // the weekdays and the rules are the same.
 fn lookup_moment(instant: Instant) -> Moment {
+  claim if is_ordinary(instant) { result == Moment.from_ms(instant.floor_div(1000)) }
+
   moment = Moment.from_ms(instant.floor_div(1000))
   four_centuries = 146_097 * 24h
   match time.date(moment).year {
@@ -65,6 +73,8 @@ fn lookup_moment(instant: Instant) -> Moment {
 }
 
 fn ClockTime.at(instant: Instant, offset: zone.OffsetSeconds) -> ClockTime? {
+  claim if result is some(shown) { shown.is_ahead_of(instant, offset) }
+
   shifted = try Instant.of(instant + offset * stamps.second)
   ClockTime { date: try spans.date_of(shifted), micros: shifted.floor_mod(stamps.day) }
 }
@@ -87,4 +97,26 @@ fn offset_text(seconds: zone.OffsetSeconds) -> Text {
 
 fn clock_text(seconds: Int) -> Text {
   "{(seconds / 3600).zero_pad(2)}:{(seconds / 60 % 60).zero_pad(2)}:{(seconds % 60).zero_pad(2)}"
+}
+
+// Any zone's date is then in the years 1 to 9998, which are those that a Zone's own claims cover.
+spec fn is_ordinary(instant: Instant) -> Bool {
+  margin = (375 * 24h).ms()
+  time.min_millis + margin <= instant.floor_div(1000) <= time.max_millis - margin
+}
+
+spec fn DisplayZone.offset_at(self, instant: Instant) -> zone.OffsetSeconds {
+  rules = @rules else return 0
+  rules.offset_at(Moment.from_ms(instant.floor_div(1000))).seconds
+}
+
+spec fn ClockTime.is_ahead_of(self, instant: Instant, seconds: Int) -> Bool {
+  0 <= @micros < 86_400_000_000
+    and @date.start_of_day().micros() + @micros == instant + 1_000_000 * seconds
+}
+
+// A reader can't take a bound for another instant, such as the other pass of a repeated hour.
+pub proof fn no_two_instants_look_alike(display_zone: DisplayZone, one: Instant, other: Instant) {
+  require is_ordinary(one), is_ordinary(other), one != other
+  claim display_zone.clock_time(one) != display_zone.clock_time(other)
 }
