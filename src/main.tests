@@ -872,6 +872,11 @@ test "a name is checked only in a stamp that's used, and needs a zone" with scen
     == "2: a:1 has a local time, so give its zone with --zone"
 }
 
+test "a name under %Z doesn't help to find a year" with scenarios {
+  options = "--format 'a=%b %d %H:%M %Z' --zone Europe/London --near a:1 2026-09-28T00:00:00Z 4800h"
+  expect merged(["Mar 28 12:00 BST"], options).contains("nothing settles the year")
+}
+
 test "under a pattern, only %Z names a pass" with scenarios {
   (a, earliest, latest) = each(
     ("{each("", "\n \n", "\u{feff}", "cut\u{0}\u{0}")} EST 2026-11-01 01:30:00 EDT", "06", "06"),
