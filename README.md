@@ -1,7 +1,8 @@
 # Log Clock Untangler
 
-`untangle` merges logs that tell time differently into one timeline in UTC. It gives each entry the
-range of times that the evidence allows, and brackets the entries whose order can't be known.
+`untangle` merges logs that tell time differently into one timeline, in UTC or a zone that you choose.
+It gives each entry the range of times that the evidence allows, and brackets the entries whose order
+can't be known.
 
 Build it with `stet release -o out/untangle`. Then, in example/:
 
@@ -35,6 +36,24 @@ That prints:
 
 Inside a bracket, only entries from the same file are in a known order. Everything else is in its
 true order, if the evidence is true. Read the `#` lines: they say what was inferred or left open.
+
+## Local time: `--display-zone ZONE`
+This writes each range in that zone's time instead of UTC. ZONE is anything that `--zone` takes, with
+no `LOG=`, and can be given once. With `--display-zone Europe/London`, the example's first line ends
+`in Europe/London. ? means that there's no bound.`, and its rows begin:
+
+      2026-10-25 00:58:10.000000 .. 00:58:10.999999  app.log:1  2026-10-25 00:58:10 backup started
+    [ order uncertain between files: 2 entries
+    | 2026-10-25 01:20:05.000000+01:00 .. 01:20:05.999999+00:00  app.log:2  2026-10-25 01:20:05 slow query
+    | 2026-10-25 01:45:00.000000+01:00 .. 01:45:00.999999+01:00  syslog:1   Oct 25 00:45:00 db smartd: sda is failing
+    ]
+
+- A time that the zone's clocks show twice has its offset after it, to say which pass it is. So
+  app.log:2's range is an hour and a second long, and syslog:1's is one second. No other time has one.
+- The latest time leaves off its date when both bounds are on the same date in that zone.
+- A bound is `?` if it's missing, or if its date in that zone is outside the years 0 to 9999.
+- It isn't evidence. A log with local times still needs its own `--zone`, and a time in an EVENT its
+  own offset. The entries, their text and order, the brackets and the notes are the same in any zone.
 
 ## Stamps
 A line that begins with a stamp begins an entry, and other lines belong to the entry above. A file's
@@ -123,7 +142,8 @@ lines or matches at fault), 2 for a bad option or file, and 3 if output was lost
 - A pattern that begins with `%*` also fits a stamp that a message quotes, and one for JSON takes the
   first key that fits, however deeply it's nested.
 - `--format` can't name a log whose file name has `=` in it.
-- Logs are held in memory. Three million entries (156 MB) took about 3 s and 800 MB.
+- Logs are held in memory. Three million entries (156 MB) took about 3 s and 800 MB, or 5 s with
+  `--display-zone`.
 
 ## What's proved, and what's tested
 Proved, for every input on which the code finishes:
@@ -147,6 +167,9 @@ Proved, for every input on which the code finishes:
 - **Brackets.** That sequence is divided exactly where all above is before all below in other files,
   so entries of different files whose ranges overlap always share a group (src/timeline.stet). A
   bracket opens or closes, and a row stands outside one, only at such a division (src/report.stet).
+- **Local time.** In the years 2 to 9997, the date and time that are worked out for a bound are its
+  instant plus the display zone's offset at that instant. No two instants get the same ones, unless an
+  offset tells them apart (src/display.stet).
 
 Only tested:
 - reading stamps and options, which line begins an entry, which stamps are ignored, and what a
@@ -157,11 +180,13 @@ Only tested:
   fall would settle a repeated hour
 - that the solver finishes, and naming the matches that conflict
 - that rows come by their earliest time, and that no bracket is needless
+- turning a bound's date, time and offset into text, that only a repeated time has an offset, bounds at
+  the calendar's ends, and that a display zone changes nothing but the ranges and the first line
 - the header's notes, a bracket's wording, and each row's label: its `|`, its range and its place
 - the code that joins the proved parts, and that a row which is handed over really is printed
 
 Two kinds of test check the whole command on drawn incidents. One compares the timeline with the history
 that really happened. The other compares it, or the refusal, with a slow, plain model's
 (src/model.tests), using --near, --slack, undeclared reboots, damaged and ignored stamps, small falls,
-the names of passes, patterns, seven zones and evidence that's wrong. Its incidents last for hours, so
-longer logs are left to src/years.tests.
+the names of passes, patterns, seven zones, --display-zone and evidence that's wrong. Its incidents last
+for hours, so longer logs are left to src/years.tests.

@@ -33,12 +33,18 @@ expect_text err 'no such file or folder'
 
 expect_exit 0 "$PROGRAM" --help
 expect_text out usage
+expect_text out '--display-zone ZONE'
 
-# The example in README.md.
+# The example in README.md, in UTC and in local time.
 cp "$(dirname "$0")"/../example/* .
-expect_exit 0 "$PROGRAM" app.log syslog dmesg --zone app.log=Europe/London --zone syslog=UTC \
+set -- app.log syslog dmesg --zone app.log=Europe/London --zone syslog=UTC \
   --near app.log:3 syslog:2 5s --match dmesg:2 syslog:2 --match dmesg:4 syslog:3
+expect_exit 0 "$PROGRAM" "$@"
 diff merged.txt out
+expect_exit 0 "$PROGRAM" "$@" --display-zone Europe/London
+expect_text out '  2026-10-25 00:58:10.000000 .. 00:58:10.999999  app.log:1  '
+expect_text out '| 2026-10-25 01:20:05.000000+01:00 .. 01:20:05.999999+00:00  app.log:2  '
+expect_text out '| 2026-10-25 01:45:00.000000+01:00 .. 01:45:00.999999+01:00  syslog:1   '
 
 # The patterns in README.md.
 echo '10.0.0.1 - - [01/Jul/2026:07:00:00 -0500] "GET /" 200' > access.log
