@@ -146,44 +146,46 @@ lines or matches at fault), 2 for a bad option or file, and 3 if output was lost
   `--display-zone`.
 
 ## What's proved, and what's tested
-Proved, for every input on which the code finishes:
-- **Ranges are exact.** Take as given what each wall-clock stamp may mean, each count since boot, the
-  slack and the matches. Then an entry's range holds every time that fits those and the order of the
-  lines, both of its ends are possible, and there are no ranges just when nothing fits
-  (src/graph.stet, on top of src/solver.stet). src/histories.stet says what it is to fit.
+The proofs start from stamps and options that have already been read. **Reading them is only tested,** and
+a misread stamp gives a wrong range and order. REVIEWS.md lists the known cases.
+
+Proved, whenever the command gets as far as an answer:
+- **Ranges are exact.** An entry's range holds every time that fits the stamps, the slack, the matches,
+  the order of the lines and the reboots that were found or declared. Both of its ends are possible. If
+  nothing fits, no ranges are given (src/graph.stet, with "fits" defined in src/histories.stet). A log
+  whose year is open counts as having no stamps, so its ranges may be wider than they need be.
 - **Reboots.** A boot begins at a log's first count, at a declared reboot, and at a count that falls
-  by more than precision and slack explain, and nowhere else. A log's boots are refused just when
-  one would begin at an undeclared fall of a second or less (src/boots.stet).
-- **Nothing is lost.** Unless a file is blank, its entries cover all of its bytes, with no gap or
-  overlap, whatever its patterns. An entry's lines leave out only line feeds, and a carriage return
-  before one (src/logs.stet). Its printed text has every one of those lines, whole and in order, with
-  control characters other than tabs spelled out: ASCII's, and U+0080 to U+009F in UTF-8
+  by more than precision and slack explain, and nowhere else. Such a fall is refused just when it's a
+  second or less and isn't declared (src/boots.stet).
+- **No text is lost.** Unless a file is blank or is refused, each of its bytes is in exactly one entry,
+  whatever its patterns (src/logs.stet). The text that's made for an entry has all of its lines, whole
+  and in order. Only line endings change, and control characters other than tabs, which are spelled out
   (src/report.stet).
-- **A pattern's hour.** Given the number under `%H`, and any AM or PM, the hour is the one at which a
-  clock shows them, and there's none just when no clock does (src/formats.stet).
-- **Order.** The merged sequence has every entry once, and each file's entries in order
-  (src/timeline.stet). Unless writing fails, each of its rows is handed over for printing once, in
-  that order (src/report.stet).
-- **Brackets.** That sequence is divided exactly where all above is before all below in other files,
-  so entries of different files whose ranges overlap always share a group (src/timeline.stet). A
-  bracket opens or closes, and a row stands outside one, only at such a division (src/report.stet).
-- **Local time.** In the years 2 to 9997, the date and time that are worked out for a bound are its
-  instant plus the display zone's offset at that instant. No two instants get the same ones, unless an
-  offset tells them apart (src/display.stet).
+- **A pattern's hour.** The number under `%H`, with any AM or PM, becomes the right hour of the day. One
+  that no clock shows, such as 13 PM, gives no time (src/formats.stet).
+- **Each entry once.** The timeline has every entry once, and each file's entries in their order
+  (src/timeline.stet). Unless writing fails, each is passed on for printing once, in that order
+  (src/report.stet).
+- **Brackets.** Entries of different files whose ranges overlap are always in the same bracket. Two
+  entries of different files that don't share a bracket are in a certain order: the upper one's range
+  ends before the lower one's begins (src/timeline.stet and src/report.stet).
+- **Local time.** In the years 2 to 9997, the date and time that are worked out for a bound are its time
+  in UTC plus the display zone's offset at that moment. Two different moments never get the same date
+  and time, unless an offset tells them apart (src/display.stet).
 
 Only tested:
-- reading stamps and options, which line begins an entry, which stamps are ignored, and what a
-  stamp means in its zone
+- which line begins an entry, which stamps are ignored, which rules a zone has, and what a stamp means
+  in its zone, such as whether it's in a repeated hour
 - that a pattern fits as a slow search would (src/fitting.tests), that it doesn't stall on a long line
   (test/formats.sh), and that a time gives the same answers by a pattern as in a built-in form
 - finding years, and refusing a stamp that runs backward, that names a skipped time, or whose small
   fall would settle a repeated hour
-- that the solver finishes, and naming the matches that conflict
+- that working out the ranges finishes, and naming the matches that conflict
 - that rows come by their earliest time, and that no bracket is needless
 - turning a bound's date, time and offset into text, that only a repeated time has an offset, bounds at
   the calendar's ends, and that a display zone changes nothing but the ranges and the first line
 - the header's notes, a bracket's wording, and each row's label: its `|`, its range and its place
-- the code that joins the proved parts, and that a row which is handed over really is printed
+- the code that joins the proved parts, and that an entry which is passed on really is printed
 
 Two kinds of test check the whole command on drawn incidents. One compares the timeline with the history
 that really happened. The other compares it, or the refusal, with a slow, plain model's
