@@ -1041,6 +1041,45 @@ test "a second display zone is refused, even if it's the same" with scenarios {
     == "2: --display-zone was given twice (see --help)"
 }
 
+test "a CSV log's second column isn't a fraction of a second" with scenarios {
+  a = """
+    2026-07-01 12:00:00,192.168.0.7,GET /pay
+    2026-07-01 12:00:00,10.0.0.5,GET /
+    2026-07-01 12:00:00,98.6
+    2026-07-01 12:00:00,5f3a9c done
+    2026-07-01 12:00:01,250,INFO
+    """
+  expect merged([a, "2026-07-01 12:00:00.500 db down\n"], "--zone UTC") == """
+    [ order uncertain between files: 5 entries
+    | 2026-07-01 12:00:00.000000 .. 12:00:00.999999  a:1  2026-07-01 12:00:00,192.168.0.7,GET /pay
+    | 2026-07-01 12:00:00.000000 .. 12:00:00.999999  a:2  2026-07-01 12:00:00,10.0.0.5,GET /
+    | 2026-07-01 12:00:00.000000 .. 12:00:00.999999  a:3  2026-07-01 12:00:00,98.6
+    | 2026-07-01 12:00:00.000000 .. 12:00:00.999999  a:4  2026-07-01 12:00:00,5f3a9c done
+    | 2026-07-01 12:00:00.500000 .. 12:00:00.500999  b:1  2026-07-01 12:00:00.500 db down
+    ]
+      2026-07-01 12:00:01.000000 .. 12:00:01.999999  a:5  2026-07-01 12:00:01,250,INFO
+    """
+}
+
+test "a fraction is kept before a zone, a PM or a separator, and under a pattern" with scenarios {
+  a = """
+    2026-07-01 14:00:00,250 INFO start
+    2026-07-01 12:00:01,300Z ready
+    2026-07-01 02:00:02,350PM lunch
+    2026-07-01 14:00:03.400,200,GET
+    2026-07-01 14:00:04,450|WARN
+    """
+  b = "2026-07-01 14:00:05,250,INFO\n"
+  expect merged([a, b], "--zone Europe/Berlin --format 'b=%Y-%m-%d %H:%M:%S'") == """
+      2026-07-01 12:00:00.250000 .. 12:00:00.250999  a:1  2026-07-01 14:00:00,250 INFO start
+      2026-07-01 12:00:01.300000 .. 12:00:01.300999  a:2  2026-07-01 12:00:01,300Z ready
+      2026-07-01 12:00:02.350000 .. 12:00:02.350999  a:3  2026-07-01 02:00:02,350PM lunch
+      2026-07-01 12:00:03.400000 .. 12:00:03.400999  a:4  2026-07-01 14:00:03.400,200,GET
+      2026-07-01 12:00:04.450000 .. 12:00:04.450999  a:5  2026-07-01 14:00:04,450|WARN
+      2026-07-01 12:00:05.250000 .. 12:00:05.250999  b:1  2026-07-01 14:00:05,250,INFO
+    """
+}
+
 // What follows makes up a true history, writes it down as three machines would, and checks the
 // printed timeline against the truth. It calls none of the program's own code.
 
