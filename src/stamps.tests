@@ -93,6 +93,48 @@ test "a stamp reads back as the time that was written" (micros: Micros, places: 
   expect wall_of("{zone.format("%b %e %T", moment)}{fraction} up") == Wall { ..wall, year: none }
 }
 
+table Column | text: Str {
+  empty      | ""
+  count      | "#"
+  decimal    | "#.6"
+  address    | "#.168.0.7"
+  hash       | "#f3a9c"
+  length     | "#µs"
+  name       | "#Zebra"
+  setting    | "#GMT_OFFSET"
+  word       | "GET /#"
+}
+
+test "a stamp reads the same whatever columns of a CSV log follow it" (
+  seconds: u32,
+  first: Column,
+  others: List<Column>,
+  number: u32,
+) {
+  // A last column that's only a number can't be told from a fraction.
+  columns = [first] + others + if first == :count { [Column.empty] } else { [] }
+  row = columns.map(column => column.text.replace("#", "{number}")).join(",")
+  for pattern in ["%F %T", "%b %e %T", "%FT%T.25", "%F %T,25Z", "%F %I:%M:%S,25%p"] {
+    stamp = zone.format(pattern, Moment.from_seconds(seconds))
+    expect wall_of("{stamp},{row}") == wall_of(stamp)
+  }
+}
+
+test "unless they run on, a comma's digits are read as a point's are" {
+  (stamp, tail) = ("2026-10-25 01:30:00", each("5", "x"))
+  for code in 0..0x3100 {
+    next = Char.of(u32(code)) else panic("not a surrogate")
+    runs_on = unicode.is_letter(next) or (next, tail) is (',', _) | ('.', "5") | ('0'..='9', "x")
+    expect parse("{stamp},25{next}{tail}", :dated)
+      == parse(if runs_on { stamp } else { "{stamp}.25{next}{tail}" }, :dated)
+  }
+}
+
+test "a fraction that's left unread doesn't lose the warning of a PM" {
+  expect wall_of("2026-10-25 01:30:00,250p.m.")
+    == Wall { ..wall_of("2026-10-25 01:30:00"), has_unread_marker: true }
+}
+
 test "the start of a message isn't taken for an offset" {
   expect wall_of(
     "2026-10-25 01:30:00{each(" -12 C", " -1234 bytes", " UTCD", "-INFO", " - up")}"
