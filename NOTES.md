@@ -72,6 +72,8 @@
 - An hour may have one digit. `AM` and `PM` are read, and so are `am` and `pm` in a stamp with a
   year. One that could begin the message, as in ` PM: suspend` or ` p.m.`, isn't read, and is noted
   if it would change the time.
+- A letter of any script makes a column of a comma's digits, as in `,5µs`, but `_` doesn't. An unread PM
+  after such digits, as in `,250p.m.`, is still noted.
 - `--zone` refuses `UTC+2`, which POSIX reads backward, and a summer time rule with no dates. Named
   zones come from a database that's built in.
 - Text above a file's first stamp is one entry, and so is a line whose stamp names no time, such as

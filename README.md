@@ -69,6 +69,10 @@ no seconds stays in the message above, with a note.
 In a repeated hour, the zone's name for one pass settles it, as in `2026-10-25 01:30:00.123 BST` with
 `--zone Europe/London`.
 
+Digits after a comma are a fraction, unless they run on into another comma, a point and a digit, or a
+letter, as a CSV log's next column does. The stamp then ends before the comma, and covers its whole
+second. Letters that are part of the stamp, as in `,250Z` or `,250PM`, don't count.
+
 ## Other stamps: `--format LOG=PATTERN`
 In a log with a pattern, a line begins an entry just when the pattern fits its start. LOG ends at the
 first `=`. Only what the pattern names is read, and the whole line is printed.
@@ -139,6 +143,8 @@ lines or matches at fault), 2 for a bad option or file, and 3 if output was lost
 - A reboot whose count doesn't fall isn't seen. Declare it with `--reboot`.
 - ` -1000 credits` after a stamp is read as an offset, and with `--uptime` the line `404 Not Found` is
   read as a count. `--ignore-stamp` is the way out.
+- `12:00:00,250,INFO` loses its milliseconds unless a pattern reads them, and `12:00:00,404 Not Found` is
+  read as a fraction. A pattern's `%S` takes a CSV column for a fraction too, so write `%S,` for such a log.
 - A pattern that begins with `%*` also fits a stamp that a message quotes, and one for JSON takes the
   first key that fits, however deeply it's nested.
 - `--format` can't name a log whose file name has `=` in it.

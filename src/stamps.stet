@@ -249,7 +249,10 @@ fn Reader.time_on(edit self, written: Date) -> Stamp? {
   Date { year, month, day: day_of_month } = written
   (hour, minute) = try @hour_and_minute()
   seconds = try @field(":", 2)
-  var ticks = @fraction((hour * 60 + minute) * 60 + seconds, ".,"), has_unread_marker = false
+  whole_seconds = (hour * 60 + minute) * 60 + seconds
+  after_seconds = @rest
+  var ticks = @fraction(whole_seconds, ".,"), has_unread_marker = false
+  after_fraction = @rest
   if @marker(has_year: year is not none) is some(marker) {
     if marker.is_clear {
       ticks.micros += marker.shift(hour)
@@ -263,9 +266,21 @@ fn Reader.time_on(edit self, written: Date) -> Stamp? {
   offset = @offset() catch BadOffset(_) { return :impossible }
   if offset is none { @rest = after_time }
 
+  // This comes last, since the letters of a PM or a zone don't make a column of the digits.
+  if after_seconds is [',', ..] and @rest.size == after_fraction.size and @continues_column() {
+    ticks = Ticks { micros: whole_seconds * second, unit: second }
+    @rest = after_seconds
+  }
+
   date = time.Date.of(year else any_leap_year, month, day_of_month)
   if date is none or hour > 23 or minute > 59 or seconds > 59 { return :impossible }
   :wall(Wall { year, month, day: day_of_month, time: ticks, offset, has_unread_marker })
+}
+
+// Digits after a comma are a CSV log's next column if they run on, as in 250,GET, 10.0.0.5 or 5f3a.
+fn Reader.continues_column(self) -> Bool {
+  @rest is [',', ..] | ['.', '0'..='9', ..]
+    or (@rest.decode_char(0) is some((next, _)) and unicode.is_letter(next))
 }
 
 // An AM or a PM. It isn't clear if it could as well begin the message.
