@@ -1080,6 +1080,26 @@ test "a fraction is kept before a zone, a PM or a separator, and under a pattern
     """
 }
 
+test "a stamp that gives its own zone isn't put in another" with scenarios {
+  a = """
+    2026-07-01T12:00:00UTC disk full
+    2026-07-01t12:00:01z retry
+    2026-07-01 14:00:02 UTC +02:00 mounted
+    2026-07-01 12:00:03 UTC -1000 credits
+    2026-07-01 14:00:04zebra
+    2026-07-01 12:00:05,250GMT done
+    """
+  expect merged([a, "2026-07-01 13:00:00 restart\n"], "--zone Europe/Berlin") == """
+      2026-07-01 11:00:00.000000 .. 11:00:00.999999  b:1  2026-07-01 13:00:00 restart
+      2026-07-01 12:00:00.000000 .. 12:00:00.999999  a:1  2026-07-01T12:00:00UTC disk full
+      2026-07-01 12:00:01.000000 .. 12:00:01.999999  a:2  2026-07-01t12:00:01z retry
+      2026-07-01 12:00:02.000000 .. 12:00:02.999999  a:3  2026-07-01 14:00:02 UTC +02:00 mounted
+      2026-07-01 12:00:03.000000 .. 12:00:03.999999  a:4  2026-07-01 12:00:03 UTC -1000 credits
+      2026-07-01 12:00:04.000000 .. 12:00:04.999999  a:5  2026-07-01 14:00:04zebra
+      2026-07-01 12:00:05.250000 .. 12:00:05.250999  a:6  2026-07-01 12:00:05,250GMT done
+    """
+}
+
 // What follows makes up a true history, writes it down as three machines would, and checks the
 // printed timeline against the truth. It calls none of the program's own code.
 
