@@ -152,7 +152,8 @@ test "whatever leads up to a stamp, its line begins an entry or is noted" (
 ) {
   lead = leads.map(part => part.text).join("")
   stamped = [
-    "%F %T", "%b %e %T", "[%Y/%m/%d %T]", "%F %H:%M", "[%FT%H:%MZ]", "%b %e %-H:%M: up",
+    "%F %T", "%b %e %T", "[%Y/%m/%d %T]", "%F %H:%M", "[%FT%H:%MZ]", "%Ft%Tz", "%Ft%H:%Mz",
+    "%b %e %-H:%M: up",
   ].map(pattern => zone.format(pattern, Moment.from_seconds(seconds)))
     + ["[ {seconds}.25] up", stamp_in(format)]
   for line in stamped {

@@ -165,6 +165,68 @@ test "an offset is read before any separator" {
   expect wall_of("2026-10-25 01:30:00{text}{separator}").offset == offset
 }
 
+type Quarters = Int where -56 <= it <= 56
+
+test "however a stamp spells its zone, a line and an EVENT both get that offset" (
+  seconds: u32,
+  quarters: Quarters,
+) {
+  shown = Moment.from_seconds(seconds)
+  sign = if quarters < 0 { "-" } else { "+" }
+  signed = zone.format("{sign}%R", Moment.epoch() + quarters.abs() * 15m)
+  names: List<Text> = [" UTC", " GMT", "UTC", "GMT"]
+  spellings = (names + ["Z", "z"]).map(name => ("{name}", 0))
+    + (names + [""])
+      .flat_map(name => ["{name}{signed}", "{name} {signed}"])
+      .map(text => (text, quarters * hour / 4))
+  for pattern in ["%FT%T", "%Ft%T.25", "%Y/%m/%d %T,25"] {
+    stamp = zone.format(pattern, shown)
+    for (text, offset) in spellings {
+      expected = Wall { ..wall_of(stamp.upper_ascii()), offset }
+      expect wall_of("{stamp}{text} up") == expected
+      expect parse_instant("{stamp}{text}") == expected
+    }
+  }
+}
+
+table Scrap | text: Str {
+  space     | " "
+  plus      | "+"
+  minus     | "-"
+  colon     | ":"
+  point     | "."
+  digit     | "1"
+  hours     | "02"
+  minutes   | "30"
+  word      | "ebra"
+  joiner    | "_"
+}
+
+test "whatever follows a zone, its spellings are read alike" (scraps: List<Scrap>) {
+  tail = scraps.map(scrap => scrap.text).join("")
+  for (one, other) in [("z", "Z"), ("UTC", " UTC"), ("GMT", " GMT")] {
+    expect parse("Oct 25 01:30:00{one}{tail}", :yearless)
+      == parse("Oct 25 01:30:00{other}{tail}", :yearless)
+  }
+}
+
+test "after a name and a space, an offset needs a colon, and all that it needs after a space" {
+  (name, tail) = (each(" UTC", "GMT"), each("", " up", "ms", ".5", "_", ":03", "]"))
+  for number in 0..2500 {
+    digits = number.zero_pad(4)
+    signed = " -{digits[..2]}:{digits[2..]}{tail}"
+    expect wall_of("Oct 25 01:30:00{name}{signed}").offset
+      == (wall_of("Oct 25 01:30:00{signed}").offset else 0)
+    expect wall_of("Oct 25 01:30:00{name} -{digits}{tail}").offset == 0
+    expect wall_of("Oct 25 01:30:00{name} {signed}").offset == 0
+    expect wall_of("Oct 25 01:30:00Z{signed}").offset == 0
+  }
+}
+
+test "an instant can't end in an offset that isn't read" {
+  expect parse_instant("2026-10-25T01:30:00 UTC {each("", "+02:07", "+0200", "+15:00")}") is none
+}
+
 test "a stamp of the right shape may name no time" {
   line = each(
     "2026-02-29 01:30:00",
