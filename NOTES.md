@@ -7,6 +7,9 @@
   come first, so just those bounds get their offset: `01:30:00.000000+01:00 .. 01:30:00.999999+00:00`.
   The alternatives are the zone's name, which both passes may share, or a note at the top, which a
   quoted row would lose.
+- **Should a pattern's `%z` fit `z`?** `t` and `z` are to be read "wherever `T` and `Z` are", but patterns
+  "otherwise read what they read today". That's taken to mean built-in stamps and EVENTs, so `%z` fits only
+  `Z`, and a pattern's `T` only `T`. A log that has `z` can be read by `%Sz` with `--zone UTC`.
 
 ## Rules that must always hold
 1. Every entry appears once, with all of its lines together.

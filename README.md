@@ -66,6 +66,10 @@ no seconds stays in the message above, with a note.
 | Without a year | `Oct 25 01:30:00` |
 | Seconds since boot | `[   12.345678]`, or with `--uptime` any leading number |
 
+A stamp may give its own zone: an offset, `Z`, or `UTC` or `GMT` with or without a space before it. After
+either name and one space, an offset is read only if it has a colon, as in `UTC +02:00`. `t` and `z` are
+read as `T` and `Z` are. All of this holds in an EVENT too, but not in a pattern.
+
 In a repeated hour, the zone's name for one pass settles it, as in `2026-10-25 01:30:00.123 BST` with
 `--zone Europe/London`.
 
@@ -143,6 +147,7 @@ lines or matches at fault), 2 for a bad option or file, and 3 if output was lost
 - A reboot whose count doesn't fall isn't seen. Declare it with `--reboot`.
 - ` -1000 credits` after a stamp is read as an offset, and with `--uptime` the line `404 Not Found` is
   read as a count. `--ignore-stamp` is the way out.
+- ` UTC -1000 credits` stays in UTC, and so does ` UTC +0200`, since neither has a colon.
 - `12:00:00,250,INFO` loses its milliseconds unless a pattern reads them, and `12:00:00,404 Not Found` is
   read as a fraction. A pattern's `%S` takes a CSV column for a fraction too, so write `%S,` for such a log.
 - A pattern that begins with `%*` also fits a stamp that a message quotes, and one for JSON takes the

@@ -224,7 +224,7 @@ fn Reader.full_date(edit self) -> Date? {
   separator = if @rest.starts_with("/") { "/" } else { "-" }
   month = try @field(separator, 2)
   day_of_month = try @field(separator, 2)
-  if not (@eat("T") or @eat(" ")) { return none }
+  if not (@eat("T") or @eat(" ") or @eat("t")) { return none }
   Date { year, month, day: day_of_month }
 }
 
@@ -310,7 +310,7 @@ fn Reader.marker(self, has_year: Bool) -> Marker? {
 type BadOffset {}
 
 fn Reader.offset(edit self) -> Int? {
-  if @eat_word("Z") { return 0 }
+  if @eat_word("Z") or @eat_word("z") { return 0 }
   named: Int? = if @eat_name("UTC") or @eat_name("GMT") { 0 } else { none }
   if @rest is ['+' | '-', '0'..='9', ..] {
     is_field = @rest[0] == '-' and @rest.get(@rest.skip(1, digit_set)) == '-'
@@ -318,15 +318,25 @@ fn Reader.offset(edit self) -> Int? {
     return @signed_offset() else fail BadOffset {}
   }
 
-  if named is none and @eat(" ") { @likely_offset() } else { named }
+  @spaced_offset(needs_colon: named is not none) else named
 }
 
-// Reads a space and a zone's name, unless that only begins a word such as GMT_OFFSET.
+// Reads any space and a zone's name, unless that only begins a word such as GMT_OFFSET.
 fn Reader.eat_name(edit self, name: [u8]) -> Bool {
   var ahead = Reader { rest: @rest }
-  if not ahead.eat(" ") or ahead.word() != name { return false }
-  @rest = @rest[1 + name.size..]
+  _ = ahead.eat(" ")
+  if ahead.word() != name { return false }
+  @rest = ahead.rest[name.size..]
   true
+}
+
+// Reads a space and an offset, or else nothing.
+fn Reader.spaced_offset(edit self, needs_colon: Bool) -> Int? {
+  var ahead = Reader { rest: @rest }
+  if not ahead.eat(" ") or (needs_colon and ahead.rest.get("+01".size) != ':') { return none }
+  offset = try ahead.likely_offset()
+  @rest = ahead.rest
+  offset
 }
 
 // After a space or between hyphens, a number may be the start of the message, so it has to stand
