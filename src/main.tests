@@ -1100,6 +1100,28 @@ test "a stamp that gives its own zone isn't put in another" with scenarios {
     """
 }
 
+test "a serial console's lines, which end in LF CR, each begin an entry" with scenarios {
+  a = "[   10.000000] start\n\r[ 3610.000000] oops\n\r"
+  expect merged([a, "2026-07-01T12:30:00Z db down\n"], "--match a:1 2026-07-01T12:00:00Z") == """
+      2026-07-01 12:00:00.000000 .. 12:00:00.999999  a:1  [   10.000000] start
+      2026-07-01 12:30:00.000000 .. 12:30:00.999999  b:1  2026-07-01T12:30:00Z db down
+      2026-07-01 13:00:00.000000 .. 13:00:00.999999  a:2  \\x0d[ 3610.000000] oops
+                                                          \\x0d
+    """
+}
+
+test "a stamp after a carriage return begins an entry, or is noted in mid-line" with scenarios {
+  a = "2026-07-01T12:00:00Z copy 10%\r2026-07-01T12:10:00Z copy 90%\n"
+    + "\u{0}\u{0}\u{feff}2026-07-01T13:00:00Z crash\n"
+  expect merged([a, "1782909000 db down\n\r1782912600 db up\n"], "--format b=%s") == """
+    # a:1: a stamp unlike the file's first, taken as part of the message above
+      2026-07-01 12:00:00.000000 .. 12:00:00.999999  a:1  2026-07-01T12:00:00Z copy 10%\\x0d2026-07-01T12:10:00Z copy 90%
+      2026-07-01 12:30:00.000000 .. 12:30:00.999999  b:1  1782909000 db down
+      2026-07-01 13:00:00.000000 .. 13:00:00.999999  a:2  \\x00\\x00\u{feff}2026-07-01T13:00:00Z crash
+      2026-07-01 13:30:00.000000 .. 13:30:00.999999  b:2  \\x0d1782912600 db up
+    """
+}
+
 // What follows makes up a true history, writes it down as three machines would, and checks the
 // printed timeline against the truth. It calls none of the program's own code.
 
