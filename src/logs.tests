@@ -198,3 +198,79 @@ test "under a pattern, a file's top and its power cuts make the same entries" (
       == parse("a", text.bytes).entries
   }
 }
+
+table Debris      | text: Str {
+  carriage_return | "\r"
+  nul             | "\u{0}"
+  mark            | "\u{feff}"
+}
+
+type Content = stamp | indented_stamp | message
+
+test "whatever unseen bytes begin its lines, a log has the same stamps and notes" (
+  lines: List<(List<Debris>, Content)>,
+  format: Format,
+  has_pattern: Bool,
+) {
+  stamp = if has_pattern { "Jul  1 12:00:00" } else { stamp_in(format) }
+  var clean = "{stamp}", littered = "{stamp}"
+  for (debris, content) in lines {
+    line = match content {
+      :stamp => "{stamp} up"
+      :indented_stamp => " {stamp}"
+      :message => "at main"
+    }
+
+    clean.add("\n{line}")
+    littered.add("\n{debris.map(part => part.text).join("")}{line}")
+  }
+
+  outcomes = [clean, littered].map(text => {
+    log = if has_pattern {
+      parse("a", text.bytes, patterns: [patterns.parse("%b %d %H:%M:%S")])
+    } else {
+      parse("a", text.bytes, format)
+    }
+
+    (log.entries.map(entry => (entry.line, entry.stamp)), log.foreign_lines)
+  })
+
+  expect outcomes[0] == outcomes[1]
+}
+
+test "whatever unseen bytes begin a file, its first stamp and the word after it are read" (
+  debris: List<Debris>,
+) {
+  log = parse("a", "{debris.map(part => part.text).join("")}Oct 25 01:30:00 BST".bytes)
+  expect log.capitals_after_stamp(log.entry_at(1)) == "BST".bytes
+}
+
+test "a line is noted once if built-in stamps follow its carriage returns, and stays whole" (
+  pieces: List<Format?>,
+  format: Format,
+  has_pattern: Bool,
+) {
+  rest = pieces.map(piece => "\r{piece.map(stamp_in) else ""}").join("")
+  is_noted = pieces.any(piece => piece is some(:dated | :yearless | :kernel))
+  stamp = if has_pattern { "t=5" } else { stamp_in(format) }
+  text = "top{rest}\n{stamp} up{rest}\n\rat main{rest}\n {stamp_in(:kernel)}{rest}\r\n"
+  log = if has_pattern {
+    parse("a", text.bytes, patterns: [patterns.parse("t=%u")])
+  } else {
+    parse("a", text.bytes, format)
+  }
+
+  expect log.entries.map(entry => entry.line) == [1, 2]
+  expect log.foreign_lines == if is_noted { [1, 2, 3, 4] } else { [4] }
+}
+
+test "in mid-line, only a whole stamp right after the carriage return is noted" {
+  rest = each(" [2.0]", "\u{1b}[1m[2.0]", "2026-07-01 14:00", "at [2.0]")
+  expect parse("a", "[1.0] a\r{rest}".bytes).foreign_lines.is_empty()
+}
+
+test "a serial console's digits that run on are noted, and its power cut ends a line" {
+  expect parse("a", "1 a\n\r250ms".bytes, :any_number).foreign_lines == [2]
+  expect entries_of("[1.0] a\u{0}\u{0}\r[2.0]") == ["1:[1.0] a", "1:\u{0}\u{0}\r[2.0]"]
+  expect entries_of("[1.0] a\n\r\u{0}\u{0}[2.0]") == ["1:[1.0] a|\r", "2:\u{0}\u{0}[2.0]"]
+}
