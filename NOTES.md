@@ -99,7 +99,12 @@
 - A stamp with no seconds has its zone's offset at the start of its minute.
 - A stamp right after two or more NULs, as a power cut leaves, begins an entry even in the middle of a
   line. LOG:LINE then means the last entry that begins on that line, but `--ignore-stamp` takes every
-  entry that has a part of it.
+  entry that has a part of it. Carriage returns and byte-order marks after those NULs don't hide the stamp,
+  and any before them stay with the entry above.
+- A pattern is fitted after the carriage returns, NULs and byte-order marks that begin a line, so it can't
+  begin with one.
+- After a carriage return in the middle of a line, a stamp that's indented, colored or has no seconds isn't
+  noted. A whole one is noted on any line, even a file's first.
 - An entry whose stamp is ignored is like one of February 30. So it's noted as having no usable stamp,
   it can still decide its file's kind of stamp, and `--reboot` can't name it.
 - A blank file has no entries. Any other file with no stamp is refused, as is a file named twice.

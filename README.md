@@ -60,6 +60,10 @@ A line that begins with a stamp begins an entry, and other lines belong to the e
 first stamp decides which kind it has. A stamp that's of another kind, is indented or colored, or has
 no seconds stays in the message above, with a note.
 
+Carriage returns, NULs and byte-order marks at a line's start don't hide its stamp, even from a pattern, so
+a serial console's lines may end in LF CR. A built-in stamp right after a carriage return in the middle of
+a line stays where it is, and the line gets that note.
+
 | Kind | Examples |
 |-|-|
 | With a year | `2026-10-25 01:30:00`, `[2026/10/25 01:30:00,250]`, `2026-10-25T01:30:00.25+01:00` |
@@ -150,6 +154,8 @@ lines or matches at fault), 2 for a bad option or file, and 3 if output was lost
 - ` UTC -1000 credits` stays in UTC, and so does ` UTC +0200`, since neither has a colon.
 - `12:00:00,250,INFO` loses its milliseconds unless a pattern reads them, and `12:00:00,404 Not Found` is
   read as a fraction. A pattern's `%S` takes a CSV column for a fraction too, so write `%S,` for such a log.
+- A carriage return alone doesn't end a line, so a log that has only those is one entry. It's noted if its
+  stamps are built in, but not if they're bare counts or only a pattern reads them.
 - A pattern that begins with `%*` also fits a stamp that a message quotes, and one for JSON takes the
   first key that fits, however deeply it's nested.
 - `--format` can't name a log whose file name has `=` in it.

@@ -18,7 +18,7 @@ pub type LogFile {
   pub readonly name: Text,
   pub readonly entries: List<Entry>,
   pub readonly line_count: Size,
-  // Lines that begin with a stamp in another format than the file's, and so begin no entry.
+  // Lines with a stamp that begins no entry, such as one in another format than the file's.
   pub readonly foreign_lines: List<Size>,
   pub readonly has_patterns: Bool = false,
   zone_names: List<NameRun> = [],
@@ -63,6 +63,10 @@ pub fn parse(
     } else if stamp is not none or entries.is_empty() {
       entries.push(Entry { start, line: line_count, stamp })
     } else if stamps.resembles_stamp(line, format) {
+      foreign_lines.push(line_count)
+    }
+
+    if stamps.has_stamp_after_return(line) and foreign_lines.last() != line_count {
       foreign_lines.push(line_count)
     }
 

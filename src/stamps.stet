@@ -58,7 +58,18 @@ pub fn resembles_stamp(line: [u8], format: Format?) -> Bool {
     or parse(reader.rest, :kernel) is not none
     or (format == :any_number
       and (parse(reader.rest, :any_number) is not none
-        or line is ['0'..='9', ..] | ['[', '0'..='9', ..]))
+        or line.trim_start_chars("\r") is ['0'..='9', ..] | ['[', '0'..='9', ..]))
+}
+
+// Says whether a stamp comes right after a carriage return in the middle of a line.
+pub fn has_stamp_after_return(line: [u8]) -> Bool {
+  var rest = without_debris(line)
+  while rest.find('\r') is some(at) {
+    rest = without_debris(rest[at..])
+    if detect(rest) is not none { return true }
+  }
+
+  false
 }
 
 // Says whether a text begins with a date, an hour and minutes, with or without seconds.
@@ -113,7 +124,7 @@ pub fn parse_seconds(text: [u8]) -> Ticks? {
   reader.fraction(seconds, ".,")
 }
 
-// Returns a line without the byte-order mark and the NULs that may come before its stamp.
+// Returns a line without the NULs, carriage returns and byte-order marks that it begins with.
 pub fn without_debris(line: [u8]) -> [u8] {
   var reader = Reader { rest: line }
   reader.skip_debris()
@@ -170,10 +181,10 @@ fn Reader.fraction(edit self, seconds: Int, points: [u8]) -> Ticks {
   ticks
 }
 
-// A power cut often leaves a run of NULs before the next line that's written.
+// A power cut often leaves a run of NULs before the next line that's written, and a serial console
+// may end its lines in LF and then CR.
 fn Reader.skip_debris(edit self) {
-  _ = @eat(byte_order_mark)
-  while @eat([0]) {}
+  while @eat([0]) or @eat("\r") or @eat(byte_order_mark) {}
 }
 
 fn Reader.eat_color(edit self) -> Bool {

@@ -12,3 +12,15 @@ awk 'BEGIN {
 
 "$PROGRAM" a > out
 tail -n +2 out | cut -c 55- | cmp - a
+
+# A progress bar redraws one line a million times, and a stamp follows the last carriage return.
+awk 'BEGIN {
+  printf "2026-07-01T12:00:00Z copy"
+  for (i = 0; i < 500000; i++) printf "\r%d%%", i / 5000
+  for (i = 0; i < 500000; i++) printf "\r"
+  print "x\r2026-07-01T12:10:00Z done"
+}' > a
+
+(ulimit -t 15 && exec "$PROGRAM" a) > out
+grep -q '^# a:1: a stamp unlike' out
+tail -n +3 out | cut -c 55- | sed 's/\\x0d/\r/g' | cmp - a
