@@ -1122,6 +1122,24 @@ test "a stamp after a carriage return begins an entry, or is noted in mid-line" 
     """
 }
 
+test "a number that runs on isn't read as an offset" with scenarios {
+  a = """
+    2026-07-01 12:00:00 +00:00:03 step done
+    2026-07-01 12:00:01-10.0.0.1 GET
+    2026-07-01 12:00:02-192.168.0.1 GET
+    2026-07-01 11:00:03 +0100:10.0.0.1 login
+    2026-07-01 00:00:04-10 from Hawaii
+    """
+  expect merged([a, "2026-07-01 13:00:00 restart\n"], "--zone Europe/Berlin") == """
+      2026-07-01 10:00:00.000000 .. 10:00:00.999999  a:1  2026-07-01 12:00:00 +00:00:03 step done
+      2026-07-01 10:00:01.000000 .. 10:00:01.999999  a:2  2026-07-01 12:00:01-10.0.0.1 GET
+      2026-07-01 10:00:02.000000 .. 10:00:02.999999  a:3  2026-07-01 12:00:02-192.168.0.1 GET
+      2026-07-01 10:00:03.000000 .. 10:00:03.999999  a:4  2026-07-01 11:00:03 +0100:10.0.0.1 login
+      2026-07-01 10:00:04.000000 .. 10:00:04.999999  a:5  2026-07-01 00:00:04-10 from Hawaii
+      2026-07-01 11:00:00.000000 .. 11:00:00.999999  b:1  2026-07-01 13:00:00 restart
+    """
+}
+
 // What follows makes up a true history, writes it down as three machines would, and checks the
 // printed timeline against the truth. It calls none of the program's own code.
 
