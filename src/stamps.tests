@@ -158,6 +158,46 @@ test "a field between hyphens is an offset only if some zone could have it" {
   }
 }
 
+table Ending | text: Str {
+  bare       | "01:30:00"
+  fraction   | "01:30:00,25"
+  afternoon  | "01:30:00PM"
+  named      | "01:30:00 UTC"
+}
+
+test "a stamp reads the same whatever signed hours, minutes and seconds follow a space" {
+  stamp = "Oct 25 {each(Ending.all).text}"
+  (sign, tail) = (each("+", "-"), each("", " step", ".250", "s"))
+  for minutes in 0..24 * 60 {
+    elapsed = zone.format("%T", Moment.from_seconds(minutes * 60 + minutes % 59))
+    expect wall_of("{stamp} {sign}{elapsed}{tail}") == wall_of(stamp)
+  }
+}
+
+test "a stamp reads the same whatever signed address or version is joined to it" (
+  ending: Ending,
+  parts: (u8, u8),
+  more_parts: List<u8>,
+) {
+  stamp = "Oct 25 {ending.text}"
+  rest = "{parts.0}.{parts.1}{more_parts.map(part => ".{part}").join("")}"
+  for first in 0..=1500 {
+    for sign in ["+", "-"] {
+      expect wall_of("{stamp}{sign}{first}.{rest} GET") == wall_of(stamp)
+    }
+  }
+}
+
+test "an offset is still read before what isn't seconds, or a number's second point" {
+  text = each(
+    " -10:00{each(":", ": 03", ":3", ":192.168.0.1", ":ab")}",
+    "{each(" -1000", "-10:00")}:03",
+    "-10{each(".5", ".5.", "..5", ".a.5", ":00.5.5")}",
+  )
+
+  expect wall_of("Oct 25 01:30:00{text}").offset == -10 * hour
+}
+
 test "an offset is read before any separator" {
   separator = each(" ", "\t", "\r", "]", "[1]", ",5,", ":10.0.0.1", "-INFO", "|", ". ")
   (text, offset) =
