@@ -67,7 +67,8 @@
 - Boots that add up to more than 10,000 years, over all the logs, are refused.
 - A stamp's own offset, `Z`, `UTC` or `GMT` comes before `--zone`. After a space or between hyphens,
   an offset needs its minutes, has to be whole quarters of an hour up to 14 hours, and can't run on.
-  So ` -03` and ` -1000ms` aren't offsets.
+  So ` -03` and ` -1000ms` aren't offsets. Nor is ` +01:00:03`, though ` +01:00:3` and ` +01:00:192`
+  are, since seconds have two digits. A number with two points is message straight after `UTC` or `GMT` too.
 - In a repeated hour, a stamp with no offset is in the pass that a whole word of capitals names, if
   that's the zone's name for just one of the two. The word comes one space after the time, or after
   an AM or PM that's read. `BST_ID` and `ESTÁ` name no pass. Any other word, and any outside a

@@ -74,6 +74,9 @@ A stamp may give its own zone: an offset, `Z`, or `UTC` or `GMT` with or without
 either name and one space, an offset is read only if it has a colon, as in `UTC +02:00`. `t` and `z` are
 read as `T` and `Z` are. All of this holds in an EVENT too, but not in a pattern.
 
+Signed hours, minutes and seconds after a space, as in ` +00:00:03`, are message and not an offset. So is a
+signed number with two or more points straight after the time, as in `12:00:00-10.0.0.1`.
+
 In a repeated hour, the zone's name for one pass settles it, as in `2026-10-25 01:30:00.123 BST` with
 `--zone Europe/London`.
 
@@ -152,6 +155,7 @@ lines or matches at fault), 2 for a bad option or file, and 3 if output was lost
 - ` -1000 credits` after a stamp is read as an offset, and with `--uptime` the line `404 Not Found` is
   read as a count. `--ignore-stamp` is the way out.
 - ` UTC -1000 credits` stays in UTC, and so does ` UTC +0200`, since neither has a colon.
+- `12:00:00-10.5` and `12:00:00+00:00:03` are read as offsets, and ` +01:00:10.0.0.1` isn't.
 - `12:00:00,250,INFO` loses its milliseconds unless a pattern reads them, and `12:00:00,404 Not Found` is
   read as a fraction. A pattern's `%S` takes a CSV column for a fraction too, so write `%S,` for such a log.
 - A carriage return alone doesn't end a line, so a log that has only those is one entry. It's noted if its

@@ -324,12 +324,24 @@ fn Reader.offset(edit self) -> Int? {
   if @eat_word("Z") or @eat_word("z") { return 0 }
   named: Int? = if @eat_name("UTC") or @eat_name("GMT") { 0 } else { none }
   if @rest is ['+' | '-', '0'..='9', ..] {
+    if has_two_points(@rest[1..]) { return named }
+
     is_field = @rest[0] == '-' and @rest.get(@rest.skip(1, digit_set)) == '-'
     if is_field { return @likely_offset() else named }
     return @signed_offset() else fail BadOffset {}
   }
 
   @spaced_offset(needs_colon: named is not none) else named
+}
+
+// Says whether a text begins with a number such as 10.0.0.1 or 1.2.3.
+fn has_two_points(text: [u8]) -> Bool {
+  var reader = Reader { rest: text }
+  for _ in 0..2 {
+    if reader.digits().is_empty() or not reader.eat(".") { return false }
+  }
+
+  not reader.digits().is_empty()
 }
 
 // Reads any space and a zone's name, unless that only begins a word such as GMT_OFFSET.
@@ -344,9 +356,17 @@ fn Reader.eat_name(edit self, name: [u8]) -> Bool {
 // Reads a space and an offset, or else nothing.
 fn Reader.spaced_offset(edit self, needs_colon: Bool) -> Int? {
   var ahead = Reader { rest: @rest }
-  if not ahead.eat(" ") or (needs_colon and ahead.rest.get("+01".size) != ':') { return none }
+  if not ahead.eat(" ") { return none }
+
+  has_colon = ahead.rest.get("+01".size) == ':'
+  if needs_colon and not has_colon { return none }
+
   offset = try ahead.likely_offset()
-  @rest = ahead.rest
+  after_offset = ahead.rest
+
+  // With seconds, as in +00:00:03, it's a length of time.
+  if has_colon and ahead.field(":", 2) is not none { return none }
+  @rest = after_offset
   offset
 }
 
