@@ -1140,6 +1140,29 @@ test "a number that runs on isn't read as an offset" with scenarios {
     """
 }
 
+const switch = "Jul  1 12:00:00 2026 link down\nJul  1 12:00:05 2048 bytes lost\n"
+
+test "a year that's written after the first stamp can't be overruled" with scenarios {
+  (option, culprit) = each(
+    ("--year 2025", "--year puts"),
+    ("--year 2025 --match a:1 2026-07-01T12:00:00Z", "--year puts"),
+    ("--match a:2 2025-07-01T12:00:05Z", "the matches put"),
+  )
+
+  expect refused([switch], "--zone UTC {option}")
+    == "1: a:1 has 2026 after its stamp, but {culprit} it in 2025. "
+      + "With --format, a pattern can read that number as the year, or leave it out"
+}
+
+test "a later line's number isn't checked, nor one that a pattern leaves out" with scenarios {
+  b = "Jul  1 12:00:02 2048 bytes read\n"
+  expect merged([switch, b], "--zone UTC --year 2026 --format 'b=%b %d %H:%M:%S'") == """
+      2026-07-01 12:00:00.000000 .. 12:00:00.999999  a:1  Jul  1 12:00:00 2026 link down
+      2026-07-01 12:00:02.000000 .. 12:00:02.999999  b:1  Jul  1 12:00:02 2048 bytes read
+      2026-07-01 12:00:05.000000 .. 12:00:05.999999  a:2  Jul  1 12:00:05 2048 bytes lost
+    """
+}
+
 // What follows makes up a true history, writes it down as three machines would, and checks the
 // printed timeline against the truth. It calls none of the program's own code.
 
