@@ -49,6 +49,7 @@ pub data Entry {
   extra_lines: Size,
   ignored: Int? = none,
   word: Text? = none,  // follows the stamp
+  number: Int? = none,  // follows the stamp and any word
 }
 
 pub data Logbook {
@@ -155,6 +156,18 @@ pub fn Incident.add_words(edit self, seed: u64) {
   for edit log in @logs {
     for edit entry in log.entries {
       if rng.below(2) == 0 { entry.word = pick(edit rng, words) }
+    }
+  }
+}
+
+// Writes a number after most stamps. It may be their year, another year, or too far off to be one.
+pub fn Incident.add_numbers(edit self, seed: u64) {
+  var rng = random.new(seed)
+  @is_honest = false
+  for edit log in @logs {
+    for edit entry in log.entries {
+      if rng.below(5) == 0 { continue }
+      entry.number = pick(edit rng, [1969, 1970, 2026, 2026, 2026, 2027, 2099, 2100])
     }
   }
 }
@@ -298,7 +311,8 @@ pub fn Logbook.lines(self, entry: Size) -> List<Text> {
   List.filled_by(1 + @entries[entry].extra_lines, at => {
     if at == 0 {
       word = @entries[entry].word.map(text => " {text}") else ""
-      "{@stamp_text(entry)}{word} is {@place(entry)}"
+      number = @entries[entry].number.map(value => " {value}") else ""
+      "{@stamp_text(entry)}{word}{number} is {@place(entry)}"
     } else {
       "  line {at} of {@place(entry)}"
     }

@@ -1163,6 +1163,44 @@ test "a later line's number isn't checked, nor one that a pattern leaves out" wi
     """
 }
 
+test "a year is checked however its stamp is written, and whatever is above it" with scenarios {
+  (above, line) = each(("", 1), ("\n\r", 2), ("banner\nFeb 30 12:00:00 2027\n\u{0}\u{0}", 3))
+  stamp = each("Jul  1 12:00:00", "Feb 29 1:00:00,25 PM", "Jul  1 12:00:00 UTC +02:00")
+  a = "{above}{stamp} 2028{each("", "\n", "\r\n", ": up", " up")}"
+
+  // Blank lines at the top are part of the first entry, so it's named by the first of them.
+  named = if line == 2 { 1 } else { line }
+  expect refused([a], "--zone UTC --year 2027").starts_with("1: a:{named} has 2028 after its stamp")
+  expect merged([a], "--zone UTC --year 2028").contains("  2028-0")
+}
+
+test "only a whole number that's one space after the stamp is checked" with scenarios {
+  rest = each(
+    "  2026",
+    "\t2026",
+    "\n 2026",
+    " BST 2026",
+    ",2026,",
+    " 02026",
+    " 20261",
+    " 2026.5",
+    " 2026ms",
+    " 2026,",
+    " 2026-07",
+    " 2026\tup",
+    " 2026\rup",
+  )
+
+  expect merged(["Jul  1 12:00:00{rest}"], "--zone UTC --year 2025").starts_with("  2025-07-01 ")
+}
+
+test "the number after a stamp supplies no year, unless a pattern reads it" with scenarios {
+  a = "Jul  1 12:00:00 2026 link down"
+  expect merged([a], "--zone UTC").starts_with("# a:1: nothing settles the year")
+  expect merged([a], "--zone UTC --format 'a=%b %d %H:%M:%S %Y'").starts_with("  2026-07-01 ")
+  expect merged(["2025-07-01 12:00:00 2026"], "--zone UTC --year 2025").starts_with("  2025-07-01 ")
+}
+
 // What follows makes up a true history, writes it down as three machines would, and checks the
 // printed timeline against the truth. It calls none of the program's own code.
 
@@ -1357,6 +1395,15 @@ test "with words after the stamps, the command agrees with the model" with scena
   seed = u64(each(0..500))
   var incident = if each(true, false) { incidents.draw(seed) } else { incidents.draw_jitter(seed) }
   incident.add_words(seed + 1000)
+  check_against_model(incident)
+}
+
+test "with years after the stamps, the command agrees with the model" with scenarios {
+  seed = u64(each(0..1000))
+  var incident = incidents.draw(seed)
+  incident.add_numbers(seed + 1000)
+  if seed % 3 == 0 { incident.spoil_stamps(seed + 2000) }
+  if seed % 5 == 0 { incident.use_formats(seed + 3000) }
   check_against_model(incident)
 }
 

@@ -122,10 +122,20 @@ fn has_jitter(incident: Incident, log: Logbook) -> Bool {
   false
 }
 
+// Says whether the first usable stamp is followed by a year that isn't its own.
+fn names_other_year(log: Logbook) -> Bool {
+  if log.style != :yearless or log.needs_format { return false }
+  first = log.entries.first_where(entry => entry.shown is not none) else return false
+  first.word is none
+    and (first.shown, first.number) is (some(shown), some(number))
+    and 1970 <= number <= 2099
+    and "{number}" != incidents.clock_text("%Y", shown)
+}
+
 fn ranges_using(incident: Incident, has_usable_stamps: [Bool]) -> List<List<Range>>? {
   var puzzle = Puzzle {}, events = List<List<Int>>()
   for at, log in incident.logs {
-    if has_usable_stamps[at] and has_jitter(incident, log) { return none }
+    if has_usable_stamps[at] and (has_jitter(incident, log) or names_other_year(log)) { return none }
     own = log.entries.map(
       entry => puzzle.add_event(
         if has_usable_stamps[at] {
