@@ -57,6 +57,9 @@
   with no zone is refused. An open year or an undated boot gives ranges with `?`.
 - Matches settle a year only if they bound a stamped entry of the log from below and one from above,
   and just one year puts every stamp inside the range that the other evidence gives its entry.
+- A year that's written after the first usable stamp comes after any AM, PM, offset, `UTC` or `GMT` that's
+  read, but not after another word or a `]`. It isn't checked while the year is open, even if the matches
+  rule it out.
 - Time is counted in whole microseconds. Stamps are taken as cut short, and not rounded.
 - A bound is printed as `?` if its date in the display zone, which is UTC unless one is given, is
   outside the years 0 to 9999. So one that's `?` in UTC may have a date in another zone.

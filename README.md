@@ -77,6 +77,11 @@ read as `T` and `Z` are. All of this holds in an EVENT too, but not in a pattern
 Signed hours, minutes and seconds after a space, as in ` +00:00:03`, are message and not an offset. So is a
 signed number with two or more points straight after the time, as in `12:00:00-10.0.0.1`.
 
+In a log with no years and no pattern, the first usable stamp may be followed by one space, a number from
+1970 to 2099, and then a space, a colon or the line's end, as in `Jul  1 12:00:00 2026 link down`. If
+`--year` or the matches put that stamp in any other year, it's refused. `--format` can read the number,
+with `%b %d %H:%M:%S %Y`, or leave it out, with `%b %d %H:%M:%S`.
+
 In a repeated hour, the zone's name for one pass settles it, as in `2026-10-25 01:30:00.123 BST` with
 `--zone Europe/London`.
 
@@ -149,6 +154,8 @@ lines or matches at fault), 2 for a bad option or file, and 3 if output was lost
 - In a log with no years, a silence of a year or more isn't seen, and a match that shows one is
   refused.
 - A log whose year is open isn't checked, so a stamp that runs backward or a wrong match passes.
+- A number after a stamp never supplies a year, and only the first usable stamp's is checked. So
+  `Jul  1 12:00:00 2048 bytes` there is refused with `--year 2026`, until a pattern leaves the number out.
 - A name under `%Z` doesn't help to find a year. In London, `Mar 28 12:00 BST` can be in 2027 but not
   in 2026, yet if the matches allow both, the year stays open.
 - A reboot whose count doesn't fall isn't seen. Declare it with `--reboot`.
@@ -199,8 +206,8 @@ Only tested:
   in its zone, such as whether it's in a repeated hour
 - that a pattern fits as a slow search would (src/fitting.tests), that it doesn't stall on a long line
   (test/formats.sh), and that a time gives the same answers by a pattern as in a built-in form
-- finding years, and refusing a stamp that runs backward, that names a skipped time, or whose small
-  fall would settle a repeated hour
+- finding years, and refusing a stamp that runs backward, that names a skipped time, that's followed by
+  another year than it's put in, or whose small fall would settle a repeated hour
 - that working out the ranges finishes, and naming the matches that conflict
 - that rows come by their earliest time, and that no bracket is needless
 - turning a bound's date, time and offset into text, that only a repeated time has an offset, bounds at
@@ -211,5 +218,5 @@ Only tested:
 Two kinds of test check the whole command on drawn incidents. One compares the timeline with the history
 that really happened. The other compares it, or the refusal, with a slow, plain model's
 (src/model.tests), using --near, --slack, undeclared reboots, damaged and ignored stamps, small falls,
-the names of passes, patterns, seven zones, --display-zone and evidence that's wrong. Its incidents last
-for hours, so longer logs are left to src/years.tests.
+the names of passes, written years, patterns, seven zones, --display-zone and evidence that's wrong. Its
+incidents last for hours, so longer logs are left to src/years.tests.

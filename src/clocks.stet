@@ -11,6 +11,9 @@ import ./years
 pub fn read_log(source: Source, first_year: Int?) -> List<Readings> {
   claim if succeeds { result.size == source.log.entries.size }
 
+  // This comes first, since a wrong year may also make a date or a match impossible.
+  if first_year is some(year) { check_written_year(source, year) }
+
   var readings = List<Readings>()
   for at, count in years.count_from_first(source) {
     readings.push(read_entry(source, at, first_year.map(year => year + count)))
@@ -19,6 +22,24 @@ pub fn read_log(source: Source, first_year: Int?) -> List<Readings> {
   if source.log.has_patterns { check_zone_names(source, readings) }
   check_line_order(source, readings)
   readings
+}
+
+// A number after a stamp with no year may be its year or may begin the message. So it supplies no
+// year, but nothing may overrule it.
+fn check_written_year(source: Source, first_year: Int) {
+  log = source.log
+  if log.has_patterns or not log.lacks_years() { return }
+
+  first = log.entries.find_where(entry => entry.stamp is some(:wall(_)))
+    else panic("a log that lacks years has a usable stamp")
+  written = log.year_after_stamp(first) else return
+  if written == first_year { return }
+
+  culprit = if source.year is none { "the matches put" } else { "--year puts" }
+  fail Refusal.contradiction(
+    "{log.place(first)} has {written} after its stamp, but {culprit} it in {first_year}. "
+      + "With --format, a pattern can read that number as the year, or leave it out"
+  )
 }
 
 // An entry that has no full date may have been at any time.

@@ -48,7 +48,7 @@ pub data Entry {
   is_declared_reboot: Bool,
   extra_lines: Size,
   ignored: Int? = none,
-  word: Text? = none,  // follows the stamp
+  word: Text? = none,   // follows the stamp
   number: Int? = none,  // follows the stamp and any word
 }
 

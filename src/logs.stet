@@ -156,11 +156,17 @@ spec fn are_lines_of(lines: [[u8]], text: [u8]) -> Bool {
 
 // Few entries need this word, so it's read again here, and isn't kept with every stamp.
 pub fn LogFile.capitals_after_stamp(self, entry: Size) -> [u8]? {
+  stamps.capitals_after(@stamped_line(entry))
+}
+
+pub fn LogFile.year_after_stamp(self, entry: Size) -> Int? {
+  stamps.year_after(@stamped_line(entry))
+}
+
+fn LogFile.stamped_line(self, entry: Size) -> [u8] {
   // The first entry may begin with blank lines.
   text = @bytes[@entries[entry].start..]
-  stamps.capitals_after(
-    first_line((text.strip_prefix(stamps.byte_order_mark) else text).trim_start())
-  )
+  first_line((text.strip_prefix(stamps.byte_order_mark) else text).trim_start())
 }
 
 // Returns the word under %Z in an entry's stamp, unless it's UTC or GMT.

@@ -135,7 +135,10 @@ fn names_other_year(log: Logbook) -> Bool {
 fn ranges_using(incident: Incident, has_usable_stamps: [Bool]) -> List<List<Range>>? {
   var puzzle = Puzzle {}, events = List<List<Int>>()
   for at, log in incident.logs {
-    if has_usable_stamps[at] and (has_jitter(incident, log) or names_other_year(log)) { return none }
+    if has_usable_stamps[at] and (has_jitter(incident, log) or names_other_year(log)) {
+      return none
+    }
+
     own = log.entries.map(
       entry => puzzle.add_event(
         if has_usable_stamps[at] {

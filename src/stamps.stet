@@ -87,9 +87,22 @@ pub fn parse(line: [u8], format: Format) -> Stamp? {
 
 // Returns the whole word of capital letters that's one space after the line's stamp.
 pub fn capitals_after(line: [u8]) -> [u8]? {
+  leading_capitals(try (try text_after(line)).strip_prefix(" "))
+}
+
+// Returns the number that's one space after the line's stamp, if it could be a year.
+pub fn year_after(line: [u8]) -> Int? {
+  var reader = Reader { rest: try text_after(line) }
+  number = try reader.field(" ", 4)
+  is_ended = reader.rest is [] | ['\r'] | [' ' | ':', ..]
+  if is_ended and 1970 <= number <= 2099 { number } else { none }
+}
+
+// Returns what follows the line's stamp.
+fn text_after(line: [u8]) -> [u8]? {
   var reader = Reader { rest: line }
   _ = try reader.stamp(try detect(line))
-  if reader.eat(" ") { leading_capitals(reader.rest) } else { none }
+  reader.rest
 }
 
 // Returns the word that begins a text, if all of it is capital letters.
