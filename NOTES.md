@@ -1,12 +1,6 @@
 # Notes
 
 ## Open questions about the spec
-- **How should `--display-zone` write a time that its clocks show twice?** The ticket's layout has no
-  offsets. So in London, 00:30 to 01:30 UTC on 2026-10-25 would be `01:30:00.000000 .. 01:30:00.999999`,
-  which passes an open hour off as one second, and a settled pass would look the same. Rules 3 and 4
-  come first, so just those bounds get their offset: `01:30:00.000000+01:00 .. 01:30:00.999999+00:00`.
-  The alternatives are the zone's name, which both passes may share, or a note at the top, which a
-  quoted row would lose.
 - **Should a pattern's `%z` fit `z`?** `t` and `z` are to be read "wherever `T` and `Z` are", but patterns
   "otherwise read what they read today". That's taken to mean built-in stamps and EVENTs, so `%z` fits only
   `Z`, and a pattern's `T` only `T`. A log that has `z` can be read by `%Sz` with `--zone UTC`.
@@ -15,7 +9,7 @@
 1. Every entry appears once, with all of its lines together.
 2. Entries from one file keep their order.
 3. An entry's range holds every time that the evidence allows, so a repeated hour is resolved only
-   when the evidence settles it.
+   when the evidence settles it. A line that could be read two ways is read as README.md says.
 4. A range is no wider than the evidence makes it, so a repeated hour that is settled is resolved.
    The exception is a log whose year is open, whose stamps aren't used or checked at all.
 5. Entries from different files whose ranges overlap are never shown as certainly ordered.
@@ -27,6 +21,7 @@
    equally precise, in a built-in form.
 10. Whatever the pattern, a timeline has every line once, whole, and in its file's order.
 11. With any display zone, the same entries come in the same order, inside the same brackets.
+12. A bound has its offset just when the display zone shows that time twice.
 
 ## Other rules
 - Stamps are taken as right to their last digit, unless `--slack` says otherwise, and lines are always

@@ -1,4 +1,7 @@
 # Reviews
+Each review describes the commit that it names. Since then, the first one's bugs 1 to 3 and the second one's
+bug 2 have been fixed, within the limits that README.md gives, and a year after a log's first stamp is
+checked. The offset on a time that's shown twice is now rule 12 of NOTES.md. The other findings stay as built.
 
 ## 2027-01-08, at a5bd24e
 
