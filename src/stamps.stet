@@ -63,7 +63,8 @@ pub fn resembles_stamp(line: [u8], format: Format?) -> Bool {
 
 // Says whether a stamp comes right after a carriage return in the middle of a line.
 pub fn has_stamp_after_return(line: [u8]) -> Bool {
-  var rest = without_debris(line)
+  // The CR of a CR LF is dropped only for speed.
+  var rest = without_debris(line.strip_suffix("\r") else line)
   while rest.find('\r') is some(at) {
     rest = without_debris(rest[at..])
     if detect(rest) is not none { return true }
@@ -361,8 +362,8 @@ fn has_two_points(text: [u8]) -> Bool {
 fn Reader.eat_name(edit self, name: [u8]) -> Bool {
   var ahead = Reader { rest: @rest }
   _ = ahead.eat(" ")
-  if ahead.word() != name { return false }
-  @rest = ahead.rest[name.size..]
+  if not ahead.eat(name) or not ahead.word().is_empty() { return false }
+  @rest = ahead.rest
   true
 }
 
