@@ -74,6 +74,8 @@ A stamp may give its own zone: an offset, `Z`, or `UTC` or `GMT` with or without
 either name and one space, an offset is read only if it has a colon, as in `UTC +02:00`. `t` and `z` are
 read as `T` and `Z` are. All of this holds in an EVENT too, but not in a pattern.
 
+A stamp's own zone comes before `--zone`.
+
 Signed hours, minutes and seconds after a space, as in ` +00:00:03`, are message and not an offset. So is a
 signed number with two or more points straight after the time, as in `12:00:00-10.0.0.1`.
 
@@ -109,7 +111,7 @@ first `=`. Only what the pattern names is read, and the whole line is printed.
 | `%b` | The month: `Jan` to `Dec`, in any case. |
 | `%M`, `%S` | Minutes, seconds: two digits. Without `%S`, a stamp covers its whole minute. |
 | `%p` | `AM` or `PM`, in any case. The hour is then 1 to 12. |
-| `%z` | `Z`, or an offset such as `+01`, `-0500` or `+05:30`. |
+| `%z` | `Z` but not `z`, or an offset such as `+01`, `-0500` or `+05:30`. |
 | `%Z` | A whole word of capitals. `UTC` and `GMT` are offsets. Any other is a contradiction, unless it's the name that the log's `--zone` has at that time. It settles a repeated hour. |
 | `%s`, `%Q` | Seconds, or whole milliseconds, since 1970 in UTC. |
 | `%u` | Seconds since boot. |
@@ -158,9 +160,9 @@ lines or matches at fault), 2 for a bad option or file, and 3 if output was lost
   `Jul  1 12:00:00 2048 bytes` there is refused with `--year 2026`, until a pattern leaves the number out.
 - A name under `%Z` doesn't help to find a year. In London, `Mar 28 12:00 BST` can be in 2027 but not
   in 2026, yet if the matches allow both, the year stays open.
-- A reboot whose count doesn't fall isn't seen. Declare it with `--reboot`.
+- A reboot whose count doesn't fall, or falls by less than slack explains, isn't seen. Declare it with `--reboot`.
 - ` -1000 credits` after a stamp is read as an offset, and with `--uptime` the line `404 Not Found` is
-  read as a count. `--ignore-stamp` is the way out.
+  read as a count. Neither gets a note of its own, and `--ignore-stamp` is the way out.
 - ` UTC -1000 credits` stays in UTC, and so does ` UTC +0200`, since neither has a colon.
 - `12:00:00-10.5` and `12:00:00+00:00:03` are read as offsets, and ` +01:00:10.0.0.1` isn't.
 - `12:00:00,250,INFO` loses its milliseconds unless a pattern reads them, and `12:00:00,404 Not Found` is
