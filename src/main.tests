@@ -16,11 +16,21 @@ fn untangle(texts: [Str], options: Str, names: [Str] = ["a", "b", "c"]) -> Comma
   outcome
 }
 
-// Returns what's printed below the first line.
-fn merged(texts: [Str], options: Str = "", names: [Str] = ["a", "b", "c"]) -> Text {
-  outcome = untangle(texts, options, names)
+// Returns what's printed below the first line, which has to name the display zone as it was typed.
+fn merged(
+  texts: [Str],
+  options: Str = "",
+  names: [Str] = ["a", "b", "c"],
+  display_zone: Str? = none,
+) -> Text {
+  display_option = display_zone.map(text => " --display-zone {text}") else ""
+  outcome = untangle(texts, "{options}{display_option}", names)
   expect (outcome.exit_code, outcome.stderr) == (0, "")
-  outcome.stdout.lines()[1..].join("\n")
+  lines = outcome.stdout.lines()
+  expect lines[0]
+    == "# Each entry's earliest and latest possible time, in {display_zone else "UTC"}. "
+      + "? means that there's no bound."
+  lines[1..].join("\n")
 }
 
 // Returns the exit code and the message, as in "2: no such file".
@@ -927,20 +937,9 @@ test "a log with no line that fits is refused, unless it's blank" with scenarios
   expect merged([each("", "\u{feff} \r\n")], "--format a=t=%s") == ""
 }
 
-// Returns what's printed below the first line, which has to name the zone as it was typed.
-fn merged_in(display_zone: Str, texts: [Str], options: Str = "") -> Text {
-  outcome = untangle(texts, "{options} --display-zone {display_zone}")
-  expect (outcome.exit_code, outcome.stderr) == (0, "")
-  lines = outcome.stdout.lines()
-  expect lines[0]
-    == "# Each entry's earliest and latest possible time, in {display_zone}. "
-      + "? means that there's no bound."
-  lines[1..].join("\n")
-}
-
 test "each range is written at the offset that the display zone then had" with scenarios {
   a = "2026-01-15T12:00:00Z installed\n2026-07-01T12:00:00Z disk full\n"
-  expect merged_in(each("Europe/London", "GB", "GMT0BST,M3.5.0/1,M10.5.0"), [a]) == """
+  expect merged([a], display_zone: each("Europe/London", "GB", "GMT0BST,M3.5.0/1,M10.5.0")) == """
       2026-01-15 12:00:00.000000 .. 12:00:00.999999  a:1  2026-01-15T12:00:00Z installed
       2026-07-01 13:00:00.000000 .. 13:00:00.999999  a:2  2026-07-01T12:00:00Z disk full
     """
@@ -949,19 +948,20 @@ test "each range is written at the offset that the display zone then had" with s
 test "a display zone leaves the logs' own zones, their text and the brackets alone" with scenarios {
   a = "2026-07-01 04:00:00 timeout\n  at connect\n"
   b = "2026-07-01T02:00:00.250Z reset\n2026-07-01T04:00:00Z up\n"
-  expect merged_in(each("America/New_York", "-04:00"), [a, b], "--zone a=Europe/Berlin") == """
-    [ order uncertain between files: 2 entries
-    | 2026-06-30 22:00:00.000000 .. 22:00:00.999999  a:1  2026-07-01 04:00:00 timeout
-    |                                                       at connect
-    | 2026-06-30 22:00:00.250000 .. 22:00:00.250999  b:1  2026-07-01T02:00:00.250Z reset
-    ]
-      2026-07-01 00:00:00.000000 .. 00:00:00.999999  b:2  2026-07-01T04:00:00Z up
-    """
+  expect merged([a, b], "--zone a=Europe/Berlin", display_zone: each("America/New_York", "-04:00"))
+    == """
+      [ order uncertain between files: 2 entries
+      | 2026-06-30 22:00:00.000000 .. 22:00:00.999999  a:1  2026-07-01 04:00:00 timeout
+      |                                                       at connect
+      | 2026-06-30 22:00:00.250000 .. 22:00:00.250999  b:1  2026-07-01T02:00:00.250Z reset
+      ]
+        2026-07-01 00:00:00.000000 .. 00:00:00.999999  b:2  2026-07-01T04:00:00Z up
+      """
 }
 
 test "the latest time has a date just when the display zone's date has changed" with scenarios {
   a = "2026-12-31T18:30:00Z rotate\n2027-01-01T00:00:00Z backup\n"
-  expect merged_in("+05:30", [a], "--slack 2s") == """
+  expect merged([a], "--slack 2s", display_zone: "+05:30") == """
       2026-12-31 23:59:58.000000 .. 2027-01-01 00:00:02.999999  a:1  2026-12-31T18:30:00Z rotate
       2027-01-01 05:29:58.000000 .. 05:30:02.999999  a:2  2027-01-01T00:00:00Z backup
     """
@@ -969,35 +969,36 @@ test "the latest time has a date just when the display zone's date has changed" 
 
 test "a boot that a match dates is written in the display zone" with scenarios {
   a = "[   10.000000] sda reset\n[   12.500000] sda offline\n"
-  expect merged_in("CET-1CEST,M3.5.0,M10.5.0/3", [a], "--match a:1 2026-07-01T12:00:00Z") == """
-      2026-07-01 14:00:00.000000 .. 14:00:00.999999  a:1  [   10.000000] sda reset
-      2026-07-01 14:00:02.500000 .. 14:00:03.499999  a:2  [   12.500000] sda offline
-    """
+  expect merged([a], "--match a:1 2026-07-01T12:00:00Z", display_zone: "CET-1CEST,M3.5.0,M10.5.0/3")
+    == """
+        2026-07-01 14:00:00.000000 .. 14:00:00.999999  a:1  [   10.000000] sda reset
+        2026-07-01 14:00:02.500000 .. 14:00:03.499999  a:2  [   12.500000] sda offline
+      """
 }
 
 test "a bound is ? if it's missing, or outside the calendar in the display zone" with scenarios {
   a = "banner\n2026-07-01T20:00:00Z start\n9999-12-31T20:00:00Z never\n"
-  expect merged_in("Asia/Tokyo", [a]) == """
+  expect merged([a], display_zone: "Asia/Tokyo") == """
     # a:1: no usable stamp, so only the surrounding evidence places this
       ? .. 2026-07-02 05:00:00.999999                a:1  banner
       2026-07-02 05:00:00.000000 .. 05:00:00.999999  a:2  2026-07-01T20:00:00Z start
       ? .. ?                                         a:3  9999-12-31T20:00:00Z never
     """
-  expect merged_in("-05:00", ["0000-01-01T05:00:00Z"], "--slack 1us")
+  expect merged(["0000-01-01T05:00:00Z"], "--slack 1us", display_zone: "-05:00")
     .starts_with("  ? .. 0000-01-01 00:00:01.000000  ")
 }
 
 test "a bound that's outside the calendar only in UTC is written" with scenarios {
-  expect merged_in("America/New_York", ["9999-12-31T23:59:59-05:00"])
+  expect merged(["9999-12-31T23:59:59-05:00"], display_zone: "America/New_York")
     .starts_with("  9999-12-31 23:59:59.000000 .. 23:59:59.999999  ")
-  expect merged_in("+09:00", ["0000-01-01T00:00:00+09:00"])
+  expect merged(["0000-01-01T00:00:00+09:00"], display_zone: "+09:00")
     .starts_with("  0000-01-01 00:00:00.000000 .. 00:00:00.999999  ")
 }
 
 test "a repeated hour that's open doesn't look settled in its own zone" with scenarios {
   a = "2026-10-25 01:30:00\n  at x\n"
   b = "2026-10-25T00:30:00Z\n2026-10-25T01:30:00Z\n2026-10-25T02:30:00Z\n"
-  expect merged_in("Europe/London", [a, b], "--zone Europe/London") == """
+  expect merged([a, b], "--zone Europe/London", display_zone: "Europe/London") == """
     # a:1: the evidence doesn't settle which pass of a repeated hour this is
     [ order uncertain between files: 3 entries
     | 2026-10-25 01:30:00.000000+01:00 .. 01:30:00.999999+00:00  a:1  2026-10-25 01:30:00
