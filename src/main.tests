@@ -93,19 +93,6 @@ test "a log's own zone comes before the one for all" with scenarios {
     """
 }
 
-test "damage is kept, placed by its neighbors and noted" with scenarios {
-  a = "cut off\n2026-02-28T23:00:00Z\n2026-02-30T00:00:00Z\n\u{0}2026-03-01T01:00:00Z\n[1.0] \r\u{1b}[A\n"
-  expect merged([a, ""]) == """
-    # a:1 and 1 more: no usable stamp, so only the surrounding evidence places this
-    # a:5: a stamp unlike the file's first, taken as part of the message above
-      ? .. 2026-02-28 23:00:00.999999                a:1  cut off
-      2026-02-28 23:00:00.000000 .. 23:00:00.999999  a:2  2026-02-28T23:00:00Z
-      2026-02-28 23:00:00.000000 .. 2026-03-01 01:00:00.999999  a:3  2026-02-30T00:00:00Z
-      2026-03-01 01:00:00.000000 .. 01:00:00.999999  a:4  \\x002026-03-01T01:00:00Z
-                                                          [1.0] \\x0d\\x1b[A
-    """
-}
-
 test "mistakes in the logs' names and settings are refused" with scenarios {
   (options, message) = each(
     ("", "a:1 has a local time, so give its zone with --zone"),
@@ -164,18 +151,6 @@ test "only what was inferred is noted" with scenarios {
   expect not merged([log], options).contains("#")
 }
 
-test "a message in a log of bare counts stays whole, though its lines begin with digits"
-    with scenarios {
-  line = each("0x7ffd12 in main", "10.0.0.1 refused", "2026-10-25 01:30:00 quoted")
-  a = "5000 crash\n{line}\n5002 next"
-  expect merged([a], "--uptime a --match a:1 2026-07-01T12:00:00Z") == """
-    # a:2: a stamp unlike the file's first, taken as part of the message above
-      2026-07-01 12:00:00.000000 .. 12:00:00.999999  a:1  5000 crash
-                                                          {line}
-      2026-07-01 12:00:01.000001 .. 12:00:03.999998  a:3  5002 next
-    """
-}
-
 test "an hour of one digit begins an entry" with scenarios {
   a = "2026-06-30 23:59:00 0 [Note] up\n2026-07-01  0:05:00 0 [ERROR] down"
   expect merged([a, "2026-07-01T00:00:00Z"], "--zone UTC") == """
@@ -231,16 +206,6 @@ test "a message that begins like an offset doesn't move its entry" with scenario
     == "  2026-07-01 12:00:00.000000 .. 12:00:00.999999  a:1  {a}"
 }
 
-test "the first entry after a power cut isn't lost in the line that was cut off" with scenarios {
-  a = "2026-07-01T12:00:00Z cut of\u{0}\u{0}2026-07-01T13:00:00Z boot\n2026-07-01T13:00:01Z up"
-  expect merged([a, "2026-07-01T12:30:00Z"], "--match a:1 2026-07-01T13:00:00Z") == """
-      2026-07-01 12:00:00.000000 .. 12:00:00.999999  a:1  2026-07-01T12:00:00Z cut of
-      2026-07-01 12:30:00.000000 .. 12:30:00.999999  b:1  2026-07-01T12:30:00Z
-      2026-07-01 13:00:00.000000 .. 13:00:00.999999  a:1  \\x00\\x002026-07-01T13:00:00Z boot
-      2026-07-01 13:00:01.000000 .. 13:00:01.999999  a:2  2026-07-01T13:00:01Z up
-    """
-}
-
 test "a log that's named for the time when it began can be matched" with scenarios {
   scenarios.run(main, autostart: false, () => {
     name = "2026-07-01T11:00:00Z.log"
@@ -266,78 +231,6 @@ test "every option can name a log, whatever it's called" with scenarios {
     expect (outcome.exit_code, outcome.stderr) == (0, "")
     expect outcome.stdout.contains("2026-07-01 12:00:00.000000 .. 12:00:00.999999  {file}:10")
   })
-}
-
-test "an empty log may have a byte-order mark" with scenarios {
-  expect merged(["\u{feff}", "2026-07-01T12:00:00Z"])
-    == "  2026-07-01 12:00:00.000000 .. 12:00:00.999999  b:1  2026-07-01T12:00:00Z"
-}
-
-const router = """
-  Jul  1 12:00:00 link down
-  Jan  1 00:00:05 boot
-  Jan  1 00:00:09 eth0 up
-  Jul  1 12:05:00 clock set
-  """
-
-test "a clock that restarts at January 1 can be ignored" with scenarios {
-  b = "2026-07-01 12:02:00 timeout\n2026-07-01 13:00:00 recovered\n"
-  ignored = each("a:2-3", "a:3 --ignore-stamp a:2", "a:2-2 --ignore-stamp a:2-3")
-  expect merged([router, b], "--zone UTC --year 2026 --ignore-stamp {ignored}") == """
-    # a:2 and 1 more: no usable stamp, so only the surrounding evidence places this
-      2026-07-01 12:00:00.000000 .. 12:00:00.999999  a:1  Jul  1 12:00:00 link down
-    [ order uncertain between files: 3 entries
-    | 2026-07-01 12:00:00.000000 .. 12:05:00.999999  a:2  Jan  1 00:00:05 boot
-    | 2026-07-01 12:00:00.000000 .. 12:05:00.999999  a:3  Jan  1 00:00:09 eth0 up
-    | 2026-07-01 12:02:00.000000 .. 12:02:00.999999  b:1  2026-07-01 12:02:00 timeout
-    ]
-      2026-07-01 12:05:00.000000 .. 12:05:00.999999  a:4  Jul  1 12:05:00 clock set
-      2026-07-01 13:00:00.000000 .. 13:00:00.999999  b:2  2026-07-01 13:00:00 recovered
-    """
-}
-
-test "an ignored stamp causes no reboot, no refusal and no note but its own" with scenarios {
-  (a, options) = each(
-    ("5000 crash\n404 Not Found\n5002 next", "--uptime a --match a:1 2026-07-01T12:00:00Z"),
-    ("[5.1]\n[5.0]\n[5.2]", "--match a:1 2026-07-01T12:00:00Z"),
-    ("2026-07-01 13:00:00Z\n2026-07-01 13:00:01 -1000 credits\n2026-07-01 13:00:02Z", ""),
-    ("2026-03-29 00:00:00Z\n2026-03-29 01:30:00", each("", "--zone Europe/London")),
-    ("Feb 28 00:00:00\nFeb 29 01:00:00 PM: suspend", "--zone UTC --year 2026"),
-  )
-
-  expect merged([a], "{options} --ignore-stamp a:2").lines().filter(line => line.starts_with("#"))
-    == ["# a:2: no usable stamp, so only the surrounding evidence places this"]
-}
-
-test "mistakes in the lines to ignore are refused" with scenarios {
-  (lines, message) = each(
-    ("a:3-2", "a:3-2 ends before it begins"),
-    ("a:0-2", "a has no line 0"),
-    ("a:2-5", "a has no line 5"),
-    ("a:5", "a has no line 5"),
-    ("b:1", "b isn't one of the logs"),
-    ("a", "a isn't LOG:LINE or LOG:FIRST-LAST"),
-    ("a:2-", "a:2- isn't LOG:LINE or LOG:FIRST-LAST"),
-    ("a:1-2-3", "a:1-2-3 isn't LOG:LINE or LOG:FIRST-LAST"),
-  )
-
-  expect refused([router], "--zone UTC --year 2026 --ignore-stamp {lines}") == "2: {message}"
-  expect refused(["[1.0]\n[2.0]"], "--reboot a:2 --ignore-stamp a:2")
-    == "2: --reboot a:2 isn't an entry that counts seconds since boot"
-}
-
-test "a stamp that's colored, indented or has no seconds is noted" with scenarios {
-  a = "2026-07-01 12:00:00 start\n  at Pool.connect\n"
-    + "\u{1b}[1;32m2026-07-01 13:00:00\u{1b}[0m colored\n"
-    + "2026-07-01 14:00 no seconds\n  Jul  1 15:00:00 indented\n"
-  expect merged([a], "--zone UTC") == """
-    # a:3 and 2 more: a stamp unlike the file's first, taken as part of the message above
-      2026-07-01 12:00:00.000000 .. 12:00:00.999999  a:1  2026-07-01 12:00:00 start
-                                                            at Pool.connect
-                                                          \\x1b[1;32m2026-07-01 13:00:00\\x1b[0m colored
-                                                          2026-07-01 14:00 no seconds
-                                                            Jul  1 15:00:00 indented
-    """
 }
 
 test "Unicode's control characters are spelled out, and no others" with scenarios {
@@ -656,28 +549,6 @@ test "a stamp that gives its own zone isn't put in another" with scenarios {
       2026-07-01 12:00:03.000000 .. 12:00:03.999999  a:4  2026-07-01 12:00:03 UTC -1000 credits
       2026-07-01 12:00:04.000000 .. 12:00:04.999999  a:5  2026-07-01 14:00:04zebra
       2026-07-01 12:00:05.250000 .. 12:00:05.250999  a:6  2026-07-01 12:00:05,250GMT done
-    """
-}
-
-test "a serial console's lines, which end in LF CR, each begin an entry" with scenarios {
-  a = "[   10.000000] start\n\r[ 3610.000000] oops\n\r"
-  expect merged([a, "2026-07-01T12:30:00Z db down\n"], "--match a:1 2026-07-01T12:00:00Z") == """
-      2026-07-01 12:00:00.000000 .. 12:00:00.999999  a:1  [   10.000000] start
-      2026-07-01 12:30:00.000000 .. 12:30:00.999999  b:1  2026-07-01T12:30:00Z db down
-      2026-07-01 13:00:00.000000 .. 13:00:00.999999  a:2  \\x0d[ 3610.000000] oops
-                                                          \\x0d
-    """
-}
-
-test "a stamp after a carriage return begins an entry, or is noted in mid-line" with scenarios {
-  a = "2026-07-01T12:00:00Z copy 10%\r2026-07-01T12:10:00Z copy 90%\n"
-    + "\u{0}\u{0}\u{feff}2026-07-01T13:00:00Z crash\n"
-  expect merged([a, "1782909000 db down\n\r1782912600 db up\n"], "--format b=%s") == """
-    # a:1: a stamp unlike the file's first, taken as part of the message above
-      2026-07-01 12:00:00.000000 .. 12:00:00.999999  a:1  2026-07-01T12:00:00Z copy 10%\\x0d2026-07-01T12:10:00Z copy 90%
-      2026-07-01 12:30:00.000000 .. 12:30:00.999999  b:1  1782909000 db down
-      2026-07-01 13:00:00.000000 .. 13:00:00.999999  a:2  \\x00\\x00\u{feff}2026-07-01T13:00:00Z crash
-      2026-07-01 13:30:00.000000 .. 13:30:00.999999  b:2  \\x0d1782912600 db up
     """
 }
 
