@@ -151,61 +151,6 @@ test "only what was inferred is noted" with scenarios {
   expect not merged([log], options).contains("#")
 }
 
-test "an hour of one digit begins an entry" with scenarios {
-  a = "2026-06-30 23:59:00 0 [Note] up\n2026-07-01  0:05:00 0 [ERROR] down"
-  expect merged([a, "2026-07-01T00:00:00Z"], "--zone UTC") == """
-      2026-06-30 23:59:00.000000 .. 23:59:00.999999  a:1  2026-06-30 23:59:00 0 [Note] up
-      2026-07-01 00:00:00.000000 .. 00:00:00.999999  b:1  2026-07-01T00:00:00Z
-      2026-07-01 00:05:00.000000 .. 00:05:00.999999  a:2  2026-07-01  0:05:00 0 [ERROR] down
-    """
-}
-
-test "an afternoon isn't taken for a morning" with scenarios {
-  a = "2026-07-01 01:05:00{each(" PM, down", " PM|down", "PM down", " pm down")}"
-  expect merged([a], "--zone UTC") == "  2026-07-01 13:05:00.000000 .. 13:05:00.999999  a:1  {a}"
-}
-
-table Padding | text: Str {
-  zero        | "0"
-  space       | " "
-  bare        | ""
-}
-
-table Marker | morning: Str | afternoon: Str {
-  absent     | ""           | ""
-  spaced     | " AM"        | " PM"
-  attached   | "AM"         | "PM"
-  narrow     | "\u{202f}AM" | "\u{202f}PM"
-  lower      | " am"        | " pm"
-  dotted     | " a.m."      | " p.m."
-}
-
-type Hour = Int where 0 <= it < 24
-
-test "however an hour is written, it's read right or the header warns of it" (
-  hour: Hour,
-  padding: Padding,
-  marker: Marker,
-  has_year: Bool,
-  separator: u8,
-) with scenarios {
-  shown = if marker == :absent { hour } else { (hour + 11) % 12 + 1 }
-  date = if has_year { "2026-07-01" } else { "Jul  1" }
-  clock = "{if shown < 10 { padding.text } else { "" }}{shown}:05:00"
-  half = if hour < 12 { marker.morning } else { marker.afternoon }
-  separators = " \t\r\n!\"#$%&'()*+,-./:;<=>?@[\\]^_`|~"
-  a = "{date} {clock}{half}{Char(separators[Int(separator) % separators.size])}down"
-  output = merged([a], "--zone UTC --year 2026")
-  is_warned = marker != :absent and output.starts_with("# a:1: the AM or PM after this stamp")
-  expect is_warned or output.starts_with("  2026-07-01 {hour.zero_pad(2)}:05:00.000000 ")
-}
-
-test "a message that begins like an offset doesn't move its entry" with scenarios {
-  a = "2026-07-01 13:00:00{each(" -1000ms drift", " -1200.50 EUR", " GMT_OFFSET=3", "-1234-INFO")}"
-  expect merged([a], "--zone Europe/London")
-    == "  2026-07-01 12:00:00.000000 .. 12:00:00.999999  a:1  {a}"
-}
-
 test "a log that's named for the time when it began can be matched" with scenarios {
   scenarios.run(main, autostart: false, () => {
     name = "2026-07-01T11:00:00Z.log"
@@ -491,81 +436,4 @@ test "a second display zone is refused, even if it's the same" with scenarios {
   options = "--display-zone Europe/London --display-zone {each("Asia/Tokyo", "Europe/London")}"
   expect refused(["2026-07-01T12:00:00Z start\n"], options)
     == "2: --display-zone was given twice (see --help)"
-}
-
-test "a CSV log's second column isn't a fraction of a second" with scenarios {
-  a = """
-    2026-07-01 12:00:00,192.168.0.7,GET /pay
-    2026-07-01 12:00:00,10.0.0.5,GET /
-    2026-07-01 12:00:00,98.6
-    2026-07-01 12:00:00,5f3a9c done
-    2026-07-01 12:00:01,250,INFO
-    """
-  expect merged([a, "2026-07-01 12:00:00.500 db down\n"], "--zone UTC") == """
-    [ order uncertain between files: 5 entries
-    | 2026-07-01 12:00:00.000000 .. 12:00:00.999999  a:1  2026-07-01 12:00:00,192.168.0.7,GET /pay
-    | 2026-07-01 12:00:00.000000 .. 12:00:00.999999  a:2  2026-07-01 12:00:00,10.0.0.5,GET /
-    | 2026-07-01 12:00:00.000000 .. 12:00:00.999999  a:3  2026-07-01 12:00:00,98.6
-    | 2026-07-01 12:00:00.000000 .. 12:00:00.999999  a:4  2026-07-01 12:00:00,5f3a9c done
-    | 2026-07-01 12:00:00.500000 .. 12:00:00.500999  b:1  2026-07-01 12:00:00.500 db down
-    ]
-      2026-07-01 12:00:01.000000 .. 12:00:01.999999  a:5  2026-07-01 12:00:01,250,INFO
-    """
-}
-
-test "a fraction is kept before a zone, a PM or a separator, and under a pattern" with scenarios {
-  a = """
-    2026-07-01 14:00:00,250 INFO start
-    2026-07-01 12:00:01,300Z ready
-    2026-07-01 02:00:02,350PM lunch
-    2026-07-01 14:00:03.400,200,GET
-    2026-07-01 14:00:04,450|WARN
-    """
-  b = "2026-07-01 14:00:05,250,INFO\n"
-  expect merged([a, b], "--zone Europe/Berlin --format 'b=%Y-%m-%d %H:%M:%S'") == """
-      2026-07-01 12:00:00.250000 .. 12:00:00.250999  a:1  2026-07-01 14:00:00,250 INFO start
-      2026-07-01 12:00:01.300000 .. 12:00:01.300999  a:2  2026-07-01 12:00:01,300Z ready
-      2026-07-01 12:00:02.350000 .. 12:00:02.350999  a:3  2026-07-01 02:00:02,350PM lunch
-      2026-07-01 12:00:03.400000 .. 12:00:03.400999  a:4  2026-07-01 14:00:03.400,200,GET
-      2026-07-01 12:00:04.450000 .. 12:00:04.450999  a:5  2026-07-01 14:00:04,450|WARN
-      2026-07-01 12:00:05.250000 .. 12:00:05.250999  b:1  2026-07-01 14:00:05,250,INFO
-    """
-}
-
-test "a stamp that gives its own zone isn't put in another" with scenarios {
-  a = """
-    2026-07-01T12:00:00UTC disk full
-    2026-07-01t12:00:01z retry
-    2026-07-01 14:00:02 UTC +02:00 mounted
-    2026-07-01 12:00:03 UTC -1000 credits
-    2026-07-01 14:00:04zebra
-    2026-07-01 12:00:05,250GMT done
-    """
-  expect merged([a, "2026-07-01 13:00:00 restart\n"], "--zone Europe/Berlin") == """
-      2026-07-01 11:00:00.000000 .. 11:00:00.999999  b:1  2026-07-01 13:00:00 restart
-      2026-07-01 12:00:00.000000 .. 12:00:00.999999  a:1  2026-07-01T12:00:00UTC disk full
-      2026-07-01 12:00:01.000000 .. 12:00:01.999999  a:2  2026-07-01t12:00:01z retry
-      2026-07-01 12:00:02.000000 .. 12:00:02.999999  a:3  2026-07-01 14:00:02 UTC +02:00 mounted
-      2026-07-01 12:00:03.000000 .. 12:00:03.999999  a:4  2026-07-01 12:00:03 UTC -1000 credits
-      2026-07-01 12:00:04.000000 .. 12:00:04.999999  a:5  2026-07-01 14:00:04zebra
-      2026-07-01 12:00:05.250000 .. 12:00:05.250999  a:6  2026-07-01 12:00:05,250GMT done
-    """
-}
-
-test "a number that runs on isn't read as an offset" with scenarios {
-  a = """
-    2026-07-01 12:00:00 +00:00:03 step done
-    2026-07-01 12:00:01-10.0.0.1 GET
-    2026-07-01 12:00:02-192.168.0.1 GET
-    2026-07-01 11:00:03 +0100:10.0.0.1 login
-    2026-07-01 00:00:04-10 from Hawaii
-    """
-  expect merged([a, "2026-07-01 13:00:00 restart\n"], "--zone Europe/Berlin") == """
-      2026-07-01 10:00:00.000000 .. 10:00:00.999999  a:1  2026-07-01 12:00:00 +00:00:03 step done
-      2026-07-01 10:00:01.000000 .. 10:00:01.999999  a:2  2026-07-01 12:00:01-10.0.0.1 GET
-      2026-07-01 10:00:02.000000 .. 10:00:02.999999  a:3  2026-07-01 12:00:02-192.168.0.1 GET
-      2026-07-01 10:00:03.000000 .. 10:00:03.999999  a:4  2026-07-01 11:00:03 +0100:10.0.0.1 login
-      2026-07-01 10:00:04.000000 .. 10:00:04.999999  a:5  2026-07-01 00:00:04-10 from Hawaii
-      2026-07-01 11:00:00.000000 .. 11:00:00.999999  b:1  2026-07-01 13:00:00 restart
-    """
 }

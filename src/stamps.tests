@@ -1,4 +1,6 @@
 import zone
+import server/scenarios
+import ./main { merged }
 
 const half_past_one = Ticks { micros: 5400 * second, unit: second }
 const hour = 3600 * second
@@ -7,6 +9,8 @@ fn wall_of(line: Str) -> Wall {
   some(:wall(wall)) = parse(line, detect(line) else panic("no stamp")) else panic("no wall time")
   wall
 }
+
+// The built-in forms
 
 test "dates with a year" {
   line = each(
@@ -30,9 +34,84 @@ test "dates without a year" {
   expect wall_of("Feb 29 01:30:00").day == 29
 }
 
-test "a fraction says how fine the stamp is" {
-  expect wall_of("2026-10-25 00:00:01,25").time == Ticks { micros: 1_250_000, unit: 10_000 }
-  expect wall_of("2026-10-25 00:00:01.123456789Z").time == Ticks { micros: 1_123_456, unit: 1 }
+type Micros = Int where time.min_millis * 1000 <= it <= time.max_millis * 1000
+type Places = Int where 0 <= it <= 9
+
+test "a stamp reads back as the time that was written" (micros: Micros, places: Places) {
+  moment = Moment.epoch() + micros * 1us
+  date = time.date(moment)
+  fraction = if places == 0 { "" } else { zone.format("%.9f", moment)[..1 + places] }
+  unit = 10.pow(max(6 - places, 0))
+  ticks = Ticks { micros: micros.floor_mod(day) / unit * unit, unit }
+  wall = Wall { year: date.year, month: date.month, day: date.day, time: ticks, offset: none }
+  for pattern in ["%F %T", "%FT%T", "[%Y/%m/%d %T"] {
+    expect wall_of("{zone.format(pattern, moment)}{fraction} up") == wall
+  }
+
+  expect wall_of("{zone.format("%b %e %T", moment)}{fraction} up") == Wall { ..wall, year: none }
+}
+
+test "a stamp of the right shape may name no time" {
+  line = each(
+    "2026-02-29 01:30:00",
+    "2026-10-25 24:00:00",
+    "2016-12-31 23:59:60",
+    "2026-10-25 01:60:00",
+    "2026-10-25 01:30:00+25:00",
+    "2026-10-25 01:30:00+24:00",
+    "2026-10-25 01:30:00+01:60",
+    "2026-10-25 01:30:00 UTC+1",
+  )
+  expect parse(line, :dated) == :impossible
+  expect parse("Feb 30 01:30:00", :yearless) == :impossible
+  expect parse("[99999999999999999999.0]", :kernel) == :impossible
+}
+
+test "seconds since boot" {
+  expect parse("[   12.345678] up", :kernel) == :uptime(Ticks { micros: 12_345_678, unit: 1 })
+  expect parse(each("12 up", "[12] up", "12s", "12sec", "12,5,up", "12: up", "12-up"), :any_number)
+    == :uptime(Ticks { micros: 12 * second, unit: second })
+}
+
+test "lines with no stamp" {
+  expect detect(
+    each(
+      "",
+      "Oct",
+      "  2026-10-25 01:30:00",
+      "2026-10-25",
+      "October 25 01:30:00",
+      "[1234] up",
+      "12.5 up",
+      "[10.0.0.1] up",
+    )
+  ) is none
+}
+
+test "an instant needs a year and an offset, and nothing after them" {
+  expect parse_instant("2026-10-25T01:30:00Z") is not none
+  expect parse_instant(each("2026-10-25T01:30:00", "2026-10-25T01:30:00Z up", "Oct 25 01:30:00Z"))
+    is none
+}
+
+test "a damaged stamp never panics" (position: u8, new_byte: u8?, format: Format) {
+  for sample in ["[2026-10-25 01:30:00.25 PM +01:00]", "Oct  5 01:30:00 UTC", "[  12.5] up"] {
+    var line = copy sample.bytes
+    at = Int(position) % line.size
+    if new_byte is some(byte) { line[at] = byte } else { line.truncate(at) }
+    _ = parse(line, format)
+  }
+}
+
+// Hours, AM and PM
+
+test "an hour of one digit begins an entry" with scenarios {
+  a = "2026-06-30 23:59:00 0 [Note] up\n2026-07-01  0:05:00 0 [ERROR] down"
+  expect merged([a, "2026-07-01T00:00:00Z"], "--zone UTC") == """
+      2026-06-30 23:59:00.000000 .. 23:59:00.999999  a:1  2026-06-30 23:59:00 0 [Note] up
+      2026-07-01 00:00:00.000000 .. 00:00:00.999999  b:1  2026-07-01T00:00:00Z
+      2026-07-01 00:05:00.000000 .. 00:05:00.999999  a:2  2026-07-01  0:05:00 0 [ERROR] down
+    """
 }
 
 test "twelve-hour clocks" {
@@ -49,48 +128,96 @@ test "twelve-hour clocks" {
   ).time.micros == hour
 }
 
-test "offsets" {
-  expect wall_of("2026-10-25 01:30:00{each("Z", " UTC up", " GMT", "+00:00")}").offset == 0
-  expect wall_of(
-    "2026-10-25 01:30:00{each("+01", "+01: up", "+0100", ".5+01:00", " +0100 up", " GMT+0100")}"
-  ).offset == hour
-  expect wall_of("2026-10-25 01:30:00-03:30").offset == -7 * hour / 2
-}
-
 test "every hour reads the same on a twelve-hour clock" {
   hours = each(0..24)
   line = "Oct 25 {((hours + 11) % 12 + 1).zero_pad(2)}:00:00 {if hours < 12 { "AM" } else { "PM" }}"
   expect wall_of(line).time.micros == hours * hour
 }
 
-test "after a space, an offset has to be whole quarters of an hour, up to 14 hours" {
-  separator = each("", ":")
-  for minutes in -1439..=1439 {
-    clock = "{(minutes.abs() / 60).zero_pad(2)}{separator}{(minutes.abs() % 60).zero_pad(2)}"
-    text = "{if minutes < 0 { "-" } else { "+" }}{clock}"
-    offset = minutes * 60 * second
-    expect wall_of("2026-10-25 01:30:00{text} up").offset == offset
-
-    likely: Int? = if minutes % 15 == 0 and minutes.abs() <= 14 * 60 { offset } else { none }
-    expect wall_of("2026-10-25 01:30:00 {text} up").offset == likely
-  }
+test "an afternoon isn't taken for a morning" with scenarios {
+  a = "2026-07-01 01:05:00{each(" PM, down", " PM|down", "PM down", " pm down")}"
+  expect merged([a], "--zone UTC") == "  2026-07-01 13:05:00.000000 .. 13:05:00.999999  a:1  {a}"
 }
 
-type Micros = Int where time.min_millis * 1000 <= it <= time.max_millis * 1000
-type Places = Int where 0 <= it <= 9
+table Padding | text: Str {
+  zero        | "0"
+  space       | " "
+  bare        | ""
+}
 
-test "a stamp reads back as the time that was written" (micros: Micros, places: Places) {
-  moment = Moment.epoch() + micros * 1us
-  date = time.date(moment)
-  fraction = if places == 0 { "" } else { zone.format("%.9f", moment)[..1 + places] }
-  unit = 10.pow(max(6 - places, 0))
-  ticks = Ticks { micros: micros.floor_mod(day) / unit * unit, unit }
-  wall = Wall { year: date.year, month: date.month, day: date.day, time: ticks, offset: none }
-  for pattern in ["%F %T", "%FT%T", "[%Y/%m/%d %T"] {
-    expect wall_of("{zone.format(pattern, moment)}{fraction} up") == wall
-  }
+table HalfOfDay | morning: Str | afternoon: Str {
+  absent        | ""           | ""
+  spaced        | " AM"        | " PM"
+  attached      | "AM"         | "PM"
+  narrow        | "\u{202f}AM" | "\u{202f}PM"
+  lower         | " am"        | " pm"
+  dotted        | " a.m."      | " p.m."
+}
 
-  expect wall_of("{zone.format("%b %e %T", moment)}{fraction} up") == Wall { ..wall, year: none }
+type Hour = Int where 0 <= it < 24
+
+test "however an hour is written, it's read right or the header warns of it" (
+  hours: Hour,
+  padding: Padding,
+  marker: HalfOfDay,
+  has_year: Bool,
+  separator: u8,
+) with scenarios {
+  shown = if marker == :absent { hours } else { (hours + 11) % 12 + 1 }
+  date = if has_year { "2026-07-01" } else { "Jul  1" }
+  clock = "{if shown < 10 { padding.text } else { "" }}{shown}:05:00"
+  half = if hours < 12 { marker.morning } else { marker.afternoon }
+  separators = " \t\r\n!\"#$%&'()*+,-./:;<=>?@[\\]^_`|~"
+  a = "{date} {clock}{half}{Char(separators[Int(separator) % separators.size])}down"
+  output = merged([a], "--zone UTC --year 2026")
+  is_warned = marker != :absent and output.starts_with("# a:1: the AM or PM after this stamp")
+  expect is_warned or output.starts_with("  2026-07-01 {hours.zero_pad(2)}:05:00.000000 ")
+}
+
+// Fractions, and a CSV log's columns
+
+test "a fraction says how fine the stamp is" {
+  expect wall_of("2026-10-25 00:00:01,25").time == Ticks { micros: 1_250_000, unit: 10_000 }
+  expect wall_of("2026-10-25 00:00:01.123456789Z").time == Ticks { micros: 1_123_456, unit: 1 }
+}
+
+test "a CSV log's second column isn't a fraction of a second" with scenarios {
+  a = """
+    2026-07-01 12:00:00,192.168.0.7,GET /pay
+    2026-07-01 12:00:00,10.0.0.5,GET /
+    2026-07-01 12:00:00,98.6
+    2026-07-01 12:00:00,5f3a9c done
+    2026-07-01 12:00:01,250,INFO
+    """
+  expect merged([a, "2026-07-01 12:00:00.500 db down\n"], "--zone UTC") == """
+    [ order uncertain between files: 5 entries
+    | 2026-07-01 12:00:00.000000 .. 12:00:00.999999  a:1  2026-07-01 12:00:00,192.168.0.7,GET /pay
+    | 2026-07-01 12:00:00.000000 .. 12:00:00.999999  a:2  2026-07-01 12:00:00,10.0.0.5,GET /
+    | 2026-07-01 12:00:00.000000 .. 12:00:00.999999  a:3  2026-07-01 12:00:00,98.6
+    | 2026-07-01 12:00:00.000000 .. 12:00:00.999999  a:4  2026-07-01 12:00:00,5f3a9c done
+    | 2026-07-01 12:00:00.500000 .. 12:00:00.500999  b:1  2026-07-01 12:00:00.500 db down
+    ]
+      2026-07-01 12:00:01.000000 .. 12:00:01.999999  a:5  2026-07-01 12:00:01,250,INFO
+    """
+}
+
+test "a fraction is kept before a zone, a PM or a separator, and under a pattern" with scenarios {
+  a = """
+    2026-07-01 14:00:00,250 INFO start
+    2026-07-01 12:00:01,300Z ready
+    2026-07-01 02:00:02,350PM lunch
+    2026-07-01 14:00:03.400,200,GET
+    2026-07-01 14:00:04,450|WARN
+    """
+  b = "2026-07-01 14:00:05,250,INFO\n"
+  expect merged([a, b], "--zone Europe/Berlin --format 'b=%Y-%m-%d %H:%M:%S'") == """
+      2026-07-01 12:00:00.250000 .. 12:00:00.250999  a:1  2026-07-01 14:00:00,250 INFO start
+      2026-07-01 12:00:01.300000 .. 12:00:01.300999  a:2  2026-07-01 12:00:01,300Z ready
+      2026-07-01 12:00:02.350000 .. 12:00:02.350999  a:3  2026-07-01 02:00:02,350PM lunch
+      2026-07-01 12:00:03.400000 .. 12:00:03.400999  a:4  2026-07-01 14:00:03.400,200,GET
+      2026-07-01 12:00:04.450000 .. 12:00:04.450999  a:5  2026-07-01 14:00:04,450|WARN
+      2026-07-01 12:00:05.250000 .. 12:00:05.250999  b:1  2026-07-01 14:00:05,250,INFO
+    """
 }
 
 table Column | text: Str {
@@ -135,10 +262,148 @@ test "a fraction that's left unread doesn't lose the warning of a PM" {
     == Wall { ..wall_of("2026-10-25 01:30:00"), has_unread_marker: true }
 }
 
+// A stamp's own zone
+
+test "offsets" {
+  expect wall_of("2026-10-25 01:30:00{each("Z", " UTC up", " GMT", "+00:00")}").offset == 0
+  expect wall_of(
+    "2026-10-25 01:30:00{each("+01", "+01: up", "+0100", ".5+01:00", " +0100 up", " GMT+0100")}"
+  ).offset == hour
+  expect wall_of("2026-10-25 01:30:00-03:30").offset == -7 * hour / 2
+}
+
+test "a stamp that gives its own zone isn't put in another" with scenarios {
+  a = """
+    2026-07-01T12:00:00UTC disk full
+    2026-07-01t12:00:01z retry
+    2026-07-01 14:00:02 UTC +02:00 mounted
+    2026-07-01 12:00:03 UTC -1000 credits
+    2026-07-01 14:00:04zebra
+    2026-07-01 12:00:05,250GMT done
+    """
+  expect merged([a, "2026-07-01 13:00:00 restart\n"], "--zone Europe/Berlin") == """
+      2026-07-01 11:00:00.000000 .. 11:00:00.999999  b:1  2026-07-01 13:00:00 restart
+      2026-07-01 12:00:00.000000 .. 12:00:00.999999  a:1  2026-07-01T12:00:00UTC disk full
+      2026-07-01 12:00:01.000000 .. 12:00:01.999999  a:2  2026-07-01t12:00:01z retry
+      2026-07-01 12:00:02.000000 .. 12:00:02.999999  a:3  2026-07-01 14:00:02 UTC +02:00 mounted
+      2026-07-01 12:00:03.000000 .. 12:00:03.999999  a:4  2026-07-01 12:00:03 UTC -1000 credits
+      2026-07-01 12:00:04.000000 .. 12:00:04.999999  a:5  2026-07-01 14:00:04zebra
+      2026-07-01 12:00:05.250000 .. 12:00:05.250999  a:6  2026-07-01 12:00:05,250GMT done
+    """
+}
+
+test "an offset is read before any separator" {
+  separator = each(" ", "\t", "\r", "]", "[1]", ",5,", ":10.0.0.1", "-INFO", "|", ". ")
+  (text, offset) =
+    each((" UTC", 0), ("Z", 0), (" -0500", -5 * hour), ("-05:00", -5 * hour), ("+01:00", hour))
+  expect wall_of("2026-10-25 01:30:00{text}{separator}").offset == offset
+}
+
+type Quarters = Int where -56 <= it <= 56
+
+test "however a stamp spells its zone, a line and an EVENT both get that offset" (
+  seconds: u32,
+  quarters: Quarters,
+) {
+  shown = Moment.from_seconds(seconds)
+  sign = if quarters < 0 { "-" } else { "+" }
+  signed = zone.format("{sign}%R", Moment.epoch() + quarters.abs() * 15m)
+  names: List<Text> = [" UTC", " GMT", "UTC", "GMT"]
+  spellings = (names + ["Z", "z"]).map(name => ("{name}", 0))
+    + (names + [""])
+      .flat_map(name => ["{name}{signed}", "{name} {signed}"])
+      .map(text => (text, quarters * hour / 4))
+  for pattern in ["%FT%T", "%Ft%T.25", "%Y/%m/%d %T,25"] {
+    stamp = zone.format(pattern, shown)
+    for (text, offset) in spellings {
+      expected = Wall { ..wall_of(stamp.upper_ascii()), offset }
+      expect wall_of("{stamp}{text} up") == expected
+      expect parse_instant("{stamp}{text}") == expected
+    }
+  }
+}
+
+table Scrap | text: Str {
+  space     | " "
+  plus      | "+"
+  minus     | "-"
+  colon     | ":"
+  point     | "."
+  digit     | "1"
+  hours     | "02"
+  minutes   | "30"
+  word      | "ebra"
+  joiner    | "_"
+}
+
+test "whatever follows a zone, its spellings are read alike" (scraps: List<Scrap>) {
+  tail = scraps.map(scrap => scrap.text).join("")
+  for (one, other) in [("z", "Z"), ("UTC", " UTC"), ("GMT", " GMT")] {
+    expect parse("Oct 25 01:30:00{one}{tail}", :yearless)
+      == parse("Oct 25 01:30:00{other}{tail}", :yearless)
+  }
+}
+
+// Numbers that may be an offset, or may begin the message
+
+test "a message that begins like an offset doesn't move its entry" with scenarios {
+  a = "2026-07-01 13:00:00{each(" -1000ms drift", " -1200.50 EUR", " GMT_OFFSET=3", "-1234-INFO")}"
+  expect merged([a], "--zone Europe/London")
+    == "  2026-07-01 12:00:00.000000 .. 12:00:00.999999  a:1  {a}"
+}
+
+test "a number that runs on isn't read as an offset" with scenarios {
+  a = """
+    2026-07-01 12:00:00 +00:00:03 step done
+    2026-07-01 12:00:01-10.0.0.1 GET
+    2026-07-01 12:00:02-192.168.0.1 GET
+    2026-07-01 11:00:03 +0100:10.0.0.1 login
+    2026-07-01 00:00:04-10 from Hawaii
+    """
+  expect merged([a, "2026-07-01 13:00:00 restart\n"], "--zone Europe/Berlin") == """
+      2026-07-01 10:00:00.000000 .. 10:00:00.999999  a:1  2026-07-01 12:00:00 +00:00:03 step done
+      2026-07-01 10:00:01.000000 .. 10:00:01.999999  a:2  2026-07-01 12:00:01-10.0.0.1 GET
+      2026-07-01 10:00:02.000000 .. 10:00:02.999999  a:3  2026-07-01 12:00:02-192.168.0.1 GET
+      2026-07-01 10:00:03.000000 .. 10:00:03.999999  a:4  2026-07-01 11:00:03 +0100:10.0.0.1 login
+      2026-07-01 10:00:04.000000 .. 10:00:04.999999  a:5  2026-07-01 00:00:04-10 from Hawaii
+      2026-07-01 11:00:00.000000 .. 11:00:00.999999  b:1  2026-07-01 13:00:00 restart
+    """
+}
+
 test "the start of a message isn't taken for an offset" {
   expect wall_of(
     "2026-10-25 01:30:00{each(" -12 C", " -1234 bytes", " UTCD", "-INFO", " - up")}"
   ).offset is none
+}
+
+test "after a space, an offset has to be whole quarters of an hour, up to 14 hours" {
+  separator = each("", ":")
+  for minutes in -1439..=1439 {
+    clock = "{(minutes.abs() / 60).zero_pad(2)}{separator}{(minutes.abs() % 60).zero_pad(2)}"
+    text = "{if minutes < 0 { "-" } else { "+" }}{clock}"
+    offset = minutes * 60 * second
+    expect wall_of("2026-10-25 01:30:00{text} up").offset == offset
+
+    likely: Int? = if minutes % 15 == 0 and minutes.abs() <= 14 * 60 { offset } else { none }
+    expect wall_of("2026-10-25 01:30:00 {text} up").offset == likely
+  }
+}
+
+test "after a name and a space, an offset needs a colon, and all that it needs after a space" {
+  (name, tail) = (each(" UTC", "GMT"), each("", " up", "ms", ".5", "_", ":03", "]"))
+  for number in 0..2500 {
+    digits = number.zero_pad(4)
+    signed = " -{digits[..2]}:{digits[2..]}{tail}"
+    expect wall_of("Oct 25 01:30:00{name}{signed}").offset
+      == (wall_of("Oct 25 01:30:00{signed}").offset else 0)
+    expect wall_of("Oct 25 01:30:00{name} -{digits}{tail}").offset == 0
+    expect wall_of("Oct 25 01:30:00{name} {signed}").offset == 0
+    expect wall_of("Oct 25 01:30:00Z{signed}").offset == 0
+  }
+}
+
+test "an instant can't end in an offset that isn't read" {
+  expect parse_instant("2026-10-25T01:30:00 UTC {each("", "+02:07", "+0200", "+15:00")}") is none
 }
 
 test "no number that's only the start of a word or a decimal is an offset" {
@@ -196,125 +461,4 @@ test "an offset is still read before what isn't seconds, or a number's second po
   )
 
   expect wall_of("Oct 25 01:30:00{text}").offset == -10 * hour
-}
-
-test "an offset is read before any separator" {
-  separator = each(" ", "\t", "\r", "]", "[1]", ",5,", ":10.0.0.1", "-INFO", "|", ". ")
-  (text, offset) =
-    each((" UTC", 0), ("Z", 0), (" -0500", -5 * hour), ("-05:00", -5 * hour), ("+01:00", hour))
-  expect wall_of("2026-10-25 01:30:00{text}{separator}").offset == offset
-}
-
-type Quarters = Int where -56 <= it <= 56
-
-test "however a stamp spells its zone, a line and an EVENT both get that offset" (
-  seconds: u32,
-  quarters: Quarters,
-) {
-  shown = Moment.from_seconds(seconds)
-  sign = if quarters < 0 { "-" } else { "+" }
-  signed = zone.format("{sign}%R", Moment.epoch() + quarters.abs() * 15m)
-  names: List<Text> = [" UTC", " GMT", "UTC", "GMT"]
-  spellings = (names + ["Z", "z"]).map(name => ("{name}", 0))
-    + (names + [""])
-      .flat_map(name => ["{name}{signed}", "{name} {signed}"])
-      .map(text => (text, quarters * hour / 4))
-  for pattern in ["%FT%T", "%Ft%T.25", "%Y/%m/%d %T,25"] {
-    stamp = zone.format(pattern, shown)
-    for (text, offset) in spellings {
-      expected = Wall { ..wall_of(stamp.upper_ascii()), offset }
-      expect wall_of("{stamp}{text} up") == expected
-      expect parse_instant("{stamp}{text}") == expected
-    }
-  }
-}
-
-table Scrap | text: Str {
-  space     | " "
-  plus      | "+"
-  minus     | "-"
-  colon     | ":"
-  point     | "."
-  digit     | "1"
-  hours     | "02"
-  minutes   | "30"
-  word      | "ebra"
-  joiner    | "_"
-}
-
-test "whatever follows a zone, its spellings are read alike" (scraps: List<Scrap>) {
-  tail = scraps.map(scrap => scrap.text).join("")
-  for (one, other) in [("z", "Z"), ("UTC", " UTC"), ("GMT", " GMT")] {
-    expect parse("Oct 25 01:30:00{one}{tail}", :yearless)
-      == parse("Oct 25 01:30:00{other}{tail}", :yearless)
-  }
-}
-
-test "after a name and a space, an offset needs a colon, and all that it needs after a space" {
-  (name, tail) = (each(" UTC", "GMT"), each("", " up", "ms", ".5", "_", ":03", "]"))
-  for number in 0..2500 {
-    digits = number.zero_pad(4)
-    signed = " -{digits[..2]}:{digits[2..]}{tail}"
-    expect wall_of("Oct 25 01:30:00{name}{signed}").offset
-      == (wall_of("Oct 25 01:30:00{signed}").offset else 0)
-    expect wall_of("Oct 25 01:30:00{name} -{digits}{tail}").offset == 0
-    expect wall_of("Oct 25 01:30:00{name} {signed}").offset == 0
-    expect wall_of("Oct 25 01:30:00Z{signed}").offset == 0
-  }
-}
-
-test "an instant can't end in an offset that isn't read" {
-  expect parse_instant("2026-10-25T01:30:00 UTC {each("", "+02:07", "+0200", "+15:00")}") is none
-}
-
-test "a stamp of the right shape may name no time" {
-  line = each(
-    "2026-02-29 01:30:00",
-    "2026-10-25 24:00:00",
-    "2016-12-31 23:59:60",
-    "2026-10-25 01:60:00",
-    "2026-10-25 01:30:00+25:00",
-    "2026-10-25 01:30:00+24:00",
-    "2026-10-25 01:30:00+01:60",
-    "2026-10-25 01:30:00 UTC+1",
-  )
-  expect parse(line, :dated) == :impossible
-  expect parse("Feb 30 01:30:00", :yearless) == :impossible
-  expect parse("[99999999999999999999.0]", :kernel) == :impossible
-}
-
-test "seconds since boot" {
-  expect parse("[   12.345678] up", :kernel) == :uptime(Ticks { micros: 12_345_678, unit: 1 })
-  expect parse(each("12 up", "[12] up", "12s", "12sec", "12,5,up", "12: up", "12-up"), :any_number)
-    == :uptime(Ticks { micros: 12 * second, unit: second })
-}
-
-test "lines with no stamp" {
-  expect detect(
-    each(
-      "",
-      "Oct",
-      "  2026-10-25 01:30:00",
-      "2026-10-25",
-      "October 25 01:30:00",
-      "[1234] up",
-      "12.5 up",
-      "[10.0.0.1] up",
-    )
-  ) is none
-}
-
-test "an instant needs a year and an offset, and nothing after them" {
-  expect parse_instant("2026-10-25T01:30:00Z") is not none
-  expect parse_instant(each("2026-10-25T01:30:00", "2026-10-25T01:30:00Z up", "Oct 25 01:30:00Z"))
-    is none
-}
-
-test "a damaged stamp never panics" (position: u8, new_byte: u8?, format: Format) {
-  for sample in ["[2026-10-25 01:30:00.25 PM +01:00]", "Oct  5 01:30:00 UTC", "[  12.5] up"] {
-    var line = copy sample.bytes
-    at = Int(position) % line.size
-    if new_byte is some(byte) { line[at] = byte } else { line.truncate(at) }
-    _ = parse(line, format)
-  }
 }
