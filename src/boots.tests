@@ -53,6 +53,8 @@ test "a fall that slack explains isn't a reboot" with scenarios {
     """
 }
 
+test "a large slack hides a reboot" { expect starts_of("100.000000 0.000000", 60) == [0] }
+
 test "a reboot that the count doesn't show can be declared" with scenarios {
   options = "--match a:1 2026-07-01T12:00:00.000000Z --reboot a:2"
   expect merged(["[5.000000]\n[60.000000]"], options).contains("2026-07-01 12:01:00.000000 .. ? ")

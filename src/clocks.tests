@@ -165,6 +165,26 @@ test "a pass that's named in one year hides no fall in the next" with scenarios 
   expect noted_falls(merged([a], "--zone Europe/London")) == "a:4"
 }
 
+test "a fall is noted once, and not where the stamp that falls says GMT" with scenarios {
+  a = """
+    2026-10-25 01:30:01 a
+    2026-10-25 01:30:00 GMT b
+    2026-10-25 01:40:00 c
+    2027-10-31 01:50:00 d
+    2027-10-31 01:10:00 e
+    2027-10-31 01:20:00 f
+    """
+  expect merged([a], "--zone Europe/London") == """
+    # a:5: the time falls, so the clocks are taken to have gone back. If it's jitter, use --slack
+      2026-10-25 00:30:01.000000 .. 00:30:01.999999  a:1  2026-10-25 01:30:01 a
+      2026-10-25 01:30:00.000000 .. 01:30:00.999999  a:2  2026-10-25 01:30:00 GMT b
+      2026-10-25 01:40:00.000000 .. 01:40:00.999999  a:3  2026-10-25 01:40:00 c
+      2027-10-31 00:50:00.000000 .. 00:50:00.999999  a:4  2027-10-31 01:50:00 d
+      2027-10-31 01:10:00.000000 .. 01:10:00.999999  a:5  2027-10-31 01:10:00 e
+      2027-10-31 01:20:00.000000 .. 01:20:00.999999  a:6  2027-10-31 01:20:00 f
+    """
+}
+
 test "a fall is noted though the clocks go back after the calendar's end in UTC" with scenarios {
   a = "9999-12-31 22:50:00\n9999-12-31 22:10:00"
   expect noted_falls(merged([a], "--zone AAA5BBB,J100,J365/23")) == "a:2"

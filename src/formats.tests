@@ -197,6 +197,29 @@ test "a pattern reads a zone's name, a clock of twelve hours and whole minutes" 
     """
 }
 
+test "%z doesn't fit z, and a stamp that's hidden by a color or a prefix isn't noted"
+    with scenarios {
+  a = "2026-07-01T12:00:00Z one\n2026-07-01T12:00:01z two\n"
+    + "2026-07-01T12:00:02Z cut of\u{0}\u{0}\r2026-07-01T12:00:09Z back\n"
+  b = "[2026-07-01T12:00:05Z] start\n[\u{1b}[31m2026-07-01T13:00:00Z\u{1b}[0m] crash\n"
+    + "<3>[ 3610.000000] oops\n"
+  expect merged([a, b], "--format a=%Y-%m-%dT%H:%M:%S%z") == """
+    # a:2: a stamp unlike the file's first, taken as part of the message above
+      2026-07-01 12:00:00.000000 .. 12:00:00.999999  a:1  2026-07-01T12:00:00Z one
+                                                          2026-07-01T12:00:01z two
+      2026-07-01 12:00:02.000000 .. 12:00:02.999999  a:3  2026-07-01T12:00:02Z cut of
+      2026-07-01 12:00:05.000000 .. 12:00:05.999999  b:1  [2026-07-01T12:00:05Z] start
+                                                          [\\x1b[31m2026-07-01T13:00:00Z\\x1b[0m] crash
+                                                          <3>[ 3610.000000] oops
+      2026-07-01 12:00:09.000000 .. 12:00:09.999999  a:3  \\x00\\x00\\x0d2026-07-01T12:00:09Z back
+    """
+}
+
+test "%Z at a pattern's end leaves an offset after the name unread" with scenarios {
+  expect merged(["2026-07-01 12:00:00 GMT+02:00"], "--format 'a=%Y-%m-%d %H:%M:%S %Z'")
+    .starts_with("  2026-07-01 12:00:00.000000 ")
+}
+
 test "mistakes in a --format are refused" with scenarios {
   (argument, reason) = each(
     ("%s", "it needs LOG= first"),

@@ -271,6 +271,23 @@ test "a serial console's digits that run on are noted, and its power cut ends a 
   expect entries_of("[1.0] a\n\r\u{0}\u{0}[2.0]") == ["1:[1.0] a|\r", "2:\u{0}\u{0}[2.0]"]
 }
 
+test "a serial console's bare counts begin entries, and can follow a reboot" with scenarios {
+  a = "5.000000 up\n\r250ms late\n\r7.500000 disk\n60.000000 up again\n"
+  expect merged([a], "--uptime a --reboot a:4 --match a:1 2026-07-01t12:00:00.000000z") == """
+    # a:4: nothing dates the boot that starts here. Tie one of its entries to an event with --match
+    # a:2: a stamp unlike the file's first, taken as part of the message above
+      2026-07-01 12:00:00.000000 .. 12:00:00.000000  a:1  5.000000 up
+                                                          \\x0d250ms late
+      2026-07-01 12:00:02.500000 .. 12:00:02.500000  a:3  \\x0d7.500000 disk
+      2026-07-01 12:01:02.500000 .. ?                a:4  60.000000 up again
+    """
+}
+
+test "digits that run on aren't noted after a NUL or a byte-order mark" {
+  debris = each("\u{0}", "\u{feff}", "\r\u{0}", "\u{feff}\r")
+  expect parse("a", "1 a\n{debris}250ms".bytes, :any_number).foreign_lines.is_empty()
+}
+
 // The note on a stamp that begins no entry
 
 test "a stamp in another format is part of a message, and is noted" {
@@ -339,6 +356,17 @@ test "a line that fits no pattern is noted if it begins with a built-in stamp" (
   log = parse("a", text.bytes, patterns: [patterns.parse("t=%u")])
   expect log.entries.size == 1
   expect log.foreign_lines == [2, 3, 4, 5]
+}
+
+test "a stamp isn't noted if its color is inside its bracket, or grep's codes or a prefix hide it" {
+  line = each("[\u{1b}[31m2026-07-01T13:00:00Z\u{1b}[0m]", "\u{1b}[01;31m\u{1b}[K[2.0]", "<3>[2.0]")
+  log = parse("a", "[1.0] a\n{line}".bytes)
+  expect (log.entries.size, log.foreign_lines.size) == (1, 0)
+}
+
+test "each part of a line that NULs divide is noted, but its carriage returns add no note" {
+  text = "[1.0] a\nOct 25 01:30:00\u{0}\u{0}Oct 25 01:30:01\u{0}\u{0}b\r[2.0]"
+  expect parse("a", text.bytes).foreign_lines == [2, 2]
 }
 
 // Ignored stamps

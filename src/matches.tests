@@ -16,6 +16,14 @@ test "a contradiction names just the matches that cause it" with scenarios {
       + "Check the zones, or allow for error with --near or --slack"
 }
 
+test "a match that does no harm is left out of a conflict between boots" with scenarios {
+  a = "[1.000000] x\n[2.000000] y\n"
+  b = "[5.000000] x\n[6.000001] y\n"
+  expect refused([a, b], "--match a:1 b:1 --near a:1 a:2 1h --match a:2 b:2").starts_with(
+    "1: the logs' stamps and line order rule out --match a:1 b:1 and --match a:2 b:2 together"
+  )
+}
+
 test "mistakes in a match are refused" with scenarios {
   (event, message) = each(
     ("a:0", "a has no line 0"),

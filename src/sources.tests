@@ -17,6 +17,11 @@ test "a log's own zone comes before the one for all" with scenarios {
     """
 }
 
+test "a POSIX rule counts its hours behind UTC" with scenarios {
+  expect merged(["2026-07-01 12:00:00"], "--zone JST+9")
+    .starts_with("  2026-07-01 21:00:00.000000 ")
+}
+
 test "mistakes in the logs' names and settings are refused" with scenarios {
   (options, message) = each(
     ("", "a:1 has a local time, so give its zone with --zone"),

@@ -174,6 +174,27 @@ test "however an hour is written, it's read right or the header warns of it" (
   expect is_warned or output.starts_with("  2026-07-01 {hours.zero_pad(2)}:05:00.000000 ")
 }
 
+test "a PM that could begin the message is noted, unless it's further off" with scenarios {
+  a = """
+    2026-07-01 02:00:00 PM: suspend
+    2026-07-01 02:00:01,250p.m.
+    2026-07-01 02:00:02  PM x
+    2026-07-01 10:00:00 pm install
+    """
+  expect merged([a], "--zone UTC") == """
+    # a:1 and 1 more: the AM or PM after this stamp is taken as part of the message, so it may be 12 hours off
+      2026-07-01 02:00:00.000000 .. 02:00:00.999999  a:1  2026-07-01 02:00:00 PM: suspend
+      2026-07-01 02:00:01.000000 .. 02:00:01.999999  a:2  2026-07-01 02:00:01,250p.m.
+      2026-07-01 02:00:02.000000 .. 02:00:02.999999  a:3  2026-07-01 02:00:02  PM x
+      2026-07-01 22:00:00.000000 .. 22:00:00.999999  a:4  2026-07-01 10:00:00 pm install
+    """
+}
+
+test "a PM after a tab, a no-break space or two spaces is neither read nor noted" with scenarios {
+  a = "2026-07-01 02:00:00{each("\t", "\u{a0}", "  ")}PM x"
+  expect merged([a], "--zone UTC").starts_with("  2026-07-01 02:00:00.000000 ")
+}
+
 // Fractions, and a CSV log's columns
 
 test "a fraction says how fine the stamp is" {
@@ -461,4 +482,39 @@ test "an offset is still read before what isn't seconds, or a number's second po
   )
 
   expect wall_of("Oct 25 01:30:00{text}").offset == -10 * hour
+}
+
+// Where a word ends
+
+test "a zone, an offset and a fraction each end in their own way" with scenarios {
+  a = """
+    2026-07-01 12:00:00Z_id=7
+    2026-07-01 14:00:01UTC_OFFSET=3
+    2026-07-01 12:00:02 GMTµs
+    2026-07-01 14:00:03,250+02:00,GET
+    2026-07-01 14:00:04,5µs
+    2026-07-01 14:00:05,250_id
+    2026-07-01 13:00:06-0100-INFO
+    2026-07-01 16:00:07 -1000ms
+    """
+  expect merged([a], "--zone Europe/Berlin") == """
+      2026-07-01 12:00:00.000000 .. 12:00:00.999999  a:1  2026-07-01 12:00:00Z_id=7
+      2026-07-01 12:00:01.000000 .. 12:00:01.999999  a:2  2026-07-01 14:00:01UTC_OFFSET=3
+      2026-07-01 12:00:02.000000 .. 12:00:02.999999  a:3  2026-07-01 12:00:02 GMTµs
+      2026-07-01 12:00:03.250000 .. 12:00:03.250999  a:4  2026-07-01 14:00:03,250+02:00,GET
+      2026-07-01 12:00:04.000000 .. 12:00:04.999999  a:5  2026-07-01 14:00:04,5µs
+      2026-07-01 12:00:05.250000 .. 12:00:05.250999  a:6  2026-07-01 14:00:05,250_id
+      2026-07-01 14:00:06.000000 .. 14:00:06.999999  a:7  2026-07-01 13:00:06-0100-INFO
+      2026-07-01 14:00:07.000000 .. 14:00:07.999999  a:8  2026-07-01 16:00:07 -1000ms
+    """
+}
+
+test "an underscore and a letter that isn't ASCII each carry on only some words" {
+  (next, is_underscore) = each(("_", true), ("µ", false))
+  expect wall_of("Oct 25 01:30:00Z{next}").offset == 0
+  expect wall_of("Oct 25 01:00:00PM{next}").time.micros == 13 * hour
+  expect (wall_of("Oct 25 01:30:00{each("UTC", " +0100")}{next}").offset is none) == is_underscore
+  expect (parse("12{each("", "s", "secs")}{next}", :any_number) is none) == is_underscore
+  expect (wall_of("Oct 25 01:30:00,5{next}").time.unit < second) == is_underscore
+  expect capitals_after("Oct 25 01:30:00 BST{next}") is none
 }

@@ -69,6 +69,16 @@ test "a given year is the first entry's, and moves on when the date falls" with 
       """
 }
 
+test "a given year passes over a banner and an ignored stamp" with scenarios {
+  a = "banner\nDec 31 23:59:59 2026 stale\nJan  1 00:00:05 2027 up\n"
+  expect merged([a], "--zone UTC --year 2027 --ignore-stamp a:2") == """
+    # a:1 and 1 more: no usable stamp, so only the surrounding evidence places this
+      ? .. 2027-01-01 00:00:05.999999                a:1  banner
+      ? .. 2027-01-01 00:00:05.999999                a:2  Dec 31 23:59:59 2026 stale
+      2027-01-01 00:00:05.000000 .. 00:00:05.999999  a:3  Jan  1 00:00:05 2027 up
+    """
+}
+
 test "a small step back is out of order, and not a new year" with scenarios {
   log = each(
     "Jul  1 12:00:00\nJul  1 11:59:59",
@@ -242,6 +252,12 @@ test "a year that's written after the first stamp can't be overruled" with scena
   expect refused([switch], "--zone UTC {option}")
     == "1: a:1 has 2026 after its stamp, but {culprit} it in 2025. "
       + "With --format, a pattern can read that number as the year, or leave it out"
+}
+
+test "a wrong year is blamed before the dates and the order that it spoils" with scenarios {
+  a = "Feb 29 12:00:00 2028 link down\nFeb 29 11:00:00 link up\n"
+  expect refused([a], "--zone UTC --year 2027")
+    .starts_with("1: a:1 has 2028 after its stamp, but --year puts it in 2027")
 }
 
 test "a later line's number isn't checked, nor one that a pattern leaves out" with scenarios {
