@@ -2,6 +2,7 @@
 import ./refusals { Refusal }
 import ./sources { Source }
 import ./stamps { Ticks }
+import ./units
 
 // Returns the first entry of each boot. A new boot begins where the user says so, or where the
 // count falls by more than the stamps' precision and slack can explain. Such a fall is refused if
@@ -50,7 +51,7 @@ pub fn find(source: Source) -> Set<Size> {
     (least, most) = ticks.bounds(source.slack)
     is_known_start = starts.is_empty() or source.reboots.has(at)
     is_start = is_known_start or most < reached
-    if is_start and not is_known_start and reached - least <= stamps.max_jitter {
+    if is_start and not is_known_start and reached - least <= units.max_jitter {
       fail Refusal.contradiction(
         "{source.log.fall_text(at, highest, reached - least)}, which is too small a fall to show a "
           + "reboot. If its stamps can be off, say how far with --slack. "

@@ -1,13 +1,13 @@
 import server/scenarios
 import ./logs
 import ./main { merged, refused }
-import ./stamps
+import ./units
 
 // Where a boot begins
 
 fn starts_of(counts: Str, slack_seconds: Int) -> List<Size> {
   log = logs.parse("a", counts.replace(" ", "\n").bytes, :any_number)
-  find(Source { log, slack: slack_seconds * stamps.second }).keys()
+  find(Source { log, slack: slack_seconds * units.second }).keys()
 }
 
 test "a fall is a reboot only if precision and slack can't explain it" {

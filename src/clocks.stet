@@ -6,6 +6,7 @@ import ./sources { Source }
 import ./spans { Readings, Span }
 import ./stamps { Ticks, Wall }
 import ./years
+import ./units
 
 // Returns the readings of each entry. `first_year` is for a log whose stamps have no year.
 pub fn read_log(source: Source, first_year: Int?) -> List<Readings> {
@@ -152,7 +153,7 @@ pub fn names_second_pass(source: Source, stamp: Readings, repeated: Readings) ->
 fn is_jitter(source: Source, reading: Readings, reached: Int) -> Bool {
   // If the clocks went back between the two, as from 01:59:59 to 01:00:00, the stamps don't fall.
   reading.is_repeated()
-    and reading.first.latest < reached <= reading.first.earliest + stamps.max_jitter
+    and reading.first.latest < reached <= reading.first.earliest + units.max_jitter
     and offset_of_reading(source, reached).seconds
       == offset_of_reading(source, reading.first.earliest).seconds
 }

@@ -4,7 +4,7 @@ import zone { Zone }
 import ./refusals { Refusal }
 import ./sources
 import ./spans { Instant, Span }
-import ./stamps
+import ./units
 
 // `name` is as the user typed it. The default has no `rules`, so it costs no lookups.
 pub type DisplayZone { pub readonly name: Text, rules: Zone? }
@@ -75,8 +75,8 @@ fn lookup_moment(instant: Instant) -> Moment {
 fn ClockTime.at(instant: Instant, offset: zone.OffsetSeconds) -> ClockTime? {
   claim if result is some(shown) { shown.is_ahead_of(instant, offset) }
 
-  shifted = try Instant.of(instant + offset * stamps.second)
-  ClockTime { date: try spans.date_of(shifted), micros: shifted.floor_mod(stamps.day) }
+  shifted = try Instant.of(instant + offset * units.second)
+  ClockTime { date: try spans.date_of(shifted), micros: shifted.floor_mod(units.day) }
 }
 
 fn bound_text(bound: ClockTime?) -> Text {
@@ -85,7 +85,7 @@ fn bound_text(bound: ClockTime?) -> Text {
 }
 
 fn ClockTime.time_text(self) -> Text {
-  text = "{clock_text(@micros / stamps.second)}.{(@micros % stamps.second).zero_pad(6)}"
+  text = "{clock_text(@micros / units.second)}.{(@micros % units.second).zero_pad(6)}"
   if @offset is some(seconds) { text + offset_text(seconds) } else { text }
 }
 

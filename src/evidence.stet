@@ -7,8 +7,8 @@ import ./matches { Match }
 import ./refusals { Refusal }
 import ./sources { Source }
 import ./spans { Readings, Span }
-import ./stamps
 import ./years
+import ./units
 
 // What's known of one log. Both lists have an item for each entry.
 pub data Timing {
@@ -20,7 +20,7 @@ pub data Timing {
 
 pub fn weigh(sources: [Source], known: [Match]) -> List<Timing> {
   // Longer boots could carry a bound from the horizon into the calendar, and so make up a date.
-  if sources.sum(boots.total_length) > stamps.calendar_seconds * stamps.second {
+  if sources.sum(boots.total_length) > units.calendar_seconds * units.second {
     fail Refusal.unusable(
       "the logs' boots add up to more than 10,000 years. If their counts jitter, use --slack"
     )

@@ -2,7 +2,8 @@
 import time
 import ./fitting { Fields }
 import ./patterns { Field, Pattern }
-import ./stamps { Stamp, Ticks, Wall, second }
+import ./stamps { Stamp, Ticks, Wall }
+import ./units { second }
 
 // `zone_name` is a word under %Z that isn't an offset. The clocks module checks it.
 pub data Found { stamp: Stamp, zone_name: [u8]? }
@@ -41,7 +42,7 @@ fn utc_wall(since_1970: Ticks) -> Wall? {
   if ms > time.max_millis { return none }
 
   date = time.date(Moment.from_ms(ms))
-  ticks = Ticks { ..since_1970, micros: since_1970.micros % stamps.day }
+  ticks = Ticks { ..since_1970, micros: since_1970.micros % units.day }
   Wall { year: date.year, month: date.month, day: date.day, time: ticks, offset: 0 }
 }
 
@@ -53,7 +54,7 @@ fn wall_of(fields: Fields) -> Wall? {
   }
 
   day = number(fields, :day)
-  if time.Date.of(year else stamps.any_leap_year, month, day) is none { return none }
+  if time.Date.of(year else units.any_leap_year, month, day) is none { return none }
 
   offset: Int? = if is_utc(fields) {
     0

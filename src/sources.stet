@@ -6,6 +6,7 @@ import ./logs { LogFile }
 import ./patterns { Pattern }
 import ./refusals { Refusal }
 import ./stamps
+import ./units
 
 pub data Source {
   log: LogFile,
@@ -111,7 +112,7 @@ pub fn parse_zone(text: Str) -> Zone {
   }
 
   if stamps.parse_offset(text) is some(offset) {
-    return Zone.from_changes(zone.Offset { seconds: offset / stamps.second, name: text }, [])
+    return Zone.from_changes(zone.Offset { seconds: offset / units.second, name: text }, [])
   }
 
   rules = zone.parse_posix(text) else fail Refusal.unusable(
@@ -128,7 +129,7 @@ pub fn parse_zone(text: Str) -> Zone {
 
 // Reads a length of time such as 2s, and returns its microseconds.
 pub fn parse_tolerance(text: Str) -> Int {
-  if time.parse_duration(text) is some(length) and 0s <= length <= stamps.calendar_seconds * 1s {
+  if time.parse_duration(text) is some(length) and 0s <= length <= units.calendar_seconds * 1s {
     return length.micros()
   }
 

@@ -1,19 +1,7 @@
 // Reads the stamp at the start of a line. What instant it means is left to the clocks module.
 import time
 import unicode
-
-pub const second = 1_000_000
-pub const day = 86_400 * second
-
-// The calendar runs for ten thousand years, so no real length of time is longer.
-pub const calendar_seconds = 10_000 * 366 * 86_400
-
-// Lines are often written this far out of order, so such a fall shows neither a reboot nor a change
-// of the clocks.
-pub const max_jitter = second
-
-// A year that has every date, for checking a stamp whose own year is missing.
-pub const any_leap_year = 2000
+import ./units { day, second }
 
 // A count of microseconds, cut short to a whole `unit`. So 12.5 s is anything up to 12.599999 s.
 pub data Ticks { micros: Int, unit: Int }
@@ -134,7 +122,7 @@ pub fn parse_offset(text: [u8]) -> Int? {
 // Reads a text that's all one number of seconds. Returns none if it's longer than the calendar.
 pub fn parse_seconds(text: [u8]) -> Ticks? {
   var reader = Reader { rest: text }
-  seconds = try reader.digits().parse_digits_max(10, calendar_seconds)
+  seconds = try reader.digits().parse_digits_max(10, units.calendar_seconds)
   reader.fraction(seconds, ".,")
 }
 
@@ -227,7 +215,7 @@ fn Reader.stamp(edit self, format: Format) -> Stamp? {
 fn Reader.uptime(edit self) -> Stamp? {
   found = @digits()
   if found.is_empty() { return none }
-  if found.to_int() is some(seconds) and seconds <= calendar_seconds {
+  if found.to_int() is some(seconds) and seconds <= units.calendar_seconds {
     return :uptime(@fraction(seconds, "."))
   }
 
@@ -297,7 +285,7 @@ fn Reader.time_on(edit self, written: Date) -> Stamp? {
     @rest = after_seconds
   }
 
-  date = time.Date.of(year else any_leap_year, month, day_of_month)
+  date = time.Date.of(year else units.any_leap_year, month, day_of_month)
   if date is none or hour > 23 or minute > 59 or seconds > 59 { return :impossible }
   :wall(Wall { year, month, day: day_of_month, time: ticks, offset, has_unread_marker })
 }

@@ -3,7 +3,7 @@ import time
 import ./clocks
 import ./sources { Source }
 import ./spans { Span }
-import ./stamps
+import ./units
 
 // A date that steps back by up to this many days is out of order, and not most of a year later.
 const max_days_out_of_order = 31
@@ -13,7 +13,7 @@ const days_in_year = 366
 // Returns, for each entry, how many years after the first entry's its year is.
 pub fn count_from_first(source: Source) -> List<Int> {
   // Both stamps of a step may be off, and a leap day and a change of the clocks can each add a day.
-  whole_days = 2 * source.slack / stamps.day
+  whole_days = 2 * source.slack / units.day
   slack_days = if whole_days > 0 { whole_days + 2 } else { 0 }
 
   // Past half a year, the other direction is the nearer.
@@ -25,7 +25,7 @@ pub fn count_from_first(source: Source) -> List<Int> {
     if wall.year is not none { return years }
 
     date =
-      time.Date.of(stamps.any_leap_year, wall.month, wall.day) else panic("a stamp's date exists")
+      time.Date.of(units.any_leap_year, wall.month, wall.day) else panic("a stamp's date exists")
     today = date.day_of_year()
     step = today - (previous else today)
     if step < -max_fall { years += 1 }
@@ -74,7 +74,7 @@ fn years_to_try(source: Source, stamped: [Size], ranges: [Span], counts: [Int]) 
   latest = try spans.date_of(ranges[last].latest)
 
   // A zone's offset can put a stamp in the year next to UTC's, and slack can put it further off.
-  margin = 1 + source.slack.ceil_div(365 * stamps.day)
+  margin = 1 + source.slack.ceil_div(365 * units.day)
   (earliest.year - margin - counts[first], latest.year + margin - counts[last])
 }
 

@@ -2,6 +2,7 @@ import zone { Zone }
 import server/scenarios
 import ./logs
 import ./main { merged, refused }
+import ./units
 
 // Counting the years that pass in a log
 
@@ -183,14 +184,14 @@ test "a year that can't be right is refused" with scenarios {
 }
 
 fn noon_on(year: Int, month: Int, day: Int) -> Int? {
-  (try time.Date.of(year, month, day)).start_of_day().micros() + stamps.day / 2
+  (try time.Date.of(year, month, day)).start_of_day().micros() + units.day / 2
 }
 
 // Only one year in four has February 29, or one in eight around 2100, so even years of slack can
 // leave just one.
 test "a year is settled just when no other fits, however large the slack" {
   (stamp, month, day) = each(("Jan  1", 1, 1), ("Feb 29", 2, 29), ("Dec 31", 12, 31))
-  slack = each(0, 1, 200, 400, 700, 1100, 1500) * stamps.day
+  slack = each(0, 1, 200, 400, 700, 1100, 1500) * units.day
   hours_ahead = each(-14, 0, 14)
   source = Source {
     log: logs.parse("a", "{stamp} 12:00:00".bytes),
@@ -199,12 +200,12 @@ test "a year is settled just when no other fits, however large the slack" {
   }
 
   for (year, in_month, on_day) in [(2026, 1, 1), (2026, 12, 31), (2028, 2, 29), (2099, 12, 31)] {
-    earliest = (noon_on(year, in_month, on_day) else panic("a valid date")) - stamps.day / 2
-    range = Span { earliest, latest: earliest + stamps.day - 1 }
+    earliest = (noon_on(year, in_month, on_day) else panic("a valid date")) - units.day / 2
+    range = Span { earliest, latest: earliest + units.day - 1 }
     fitting = List.filled_by(200, at => 2000 + at).filter(candidate => {
       shown = noon_on(candidate, month, day) else return false
-      utc = shown - hours_ahead * 3600 * stamps.second
-      utc - slack <= range.latest and range.earliest < utc + stamps.second + slack
+      utc = shown - hours_ahead * 3600 * units.second
+      utc - slack <= range.latest and range.earliest < utc + units.second + slack
     })
 
     expect infer(source, [range]) == match fitting {
