@@ -2,7 +2,7 @@
 import time
 import unicode
 import ./patterns { Field, Part, Pattern }
-import ./stamps { digit_set }
+import ./words { digit_set }
 
 // No field fits an empty text, so that stands for one that the pattern lacks.
 pub type Fields { texts: [[u8]; Field.all.size] }
@@ -98,7 +98,7 @@ fn field_size(field: Field, text: [u8], next_parts: [Part]) -> Size? {
     }
     :am_or_pm => if text is ['A' | 'a' | 'P' | 'p', 'M' | 'm', ..] { 2 } else { none }
     :offset => offset_size(text)
-    :zone_name => (try stamps.leading_capitals(text)).size
+    :zone_name => (try words.leading_capitals(text)).size
     :unix_millis => run_size(text, digit_set)
     :unix_seconds | :uptime => {
       whole = try run_size(text, digit_set)

@@ -1,7 +1,7 @@
 // Reads the stamp at the start of a line. What instant it means is left to the clocks module.
 import time
-import unicode
 import ./units { day, second }
+import ./words { digit_set }
 
 // A count of microseconds, cut short to a whole `unit`. So 12.5 s is anything up to 12.599999 s.
 pub data Ticks { micros: Int, unit: Int }
@@ -76,7 +76,7 @@ pub fn parse(line: [u8], format: Format) -> Stamp? {
 
 // Returns the whole word of capital letters that's one space after the line's stamp.
 pub fn capitals_after(line: [u8]) -> [u8]? {
-  leading_capitals(try (try text_after(line)).strip_prefix(" "))
+  words.leading_capitals(try (try text_after(line)).strip_prefix(" "))
 }
 
 // Returns the number that's one space after the line's stamp, if it could be a year.
@@ -92,16 +92,6 @@ fn text_after(line: [u8]) -> [u8]? {
   var reader = Reader { rest: line }
   _ = try reader.stamp(try detect(line))
   reader.rest
-}
-
-// Returns the word that begins a text, if all of it is capital letters.
-pub fn leading_capitals(text: [u8]) -> [u8]? {
-  size = text.skip(0, capital_set)
-  if size == 0 { return none }
-
-  runs_on = text.decode_char(size) is some((next, _))
-    and (unicode.is_letter(next) or next is '0'..='9' | '_')
-  if runs_on { none } else { text[..size] }
 }
 
 // Reads a text that's all one stamp, with a year and an offset.
@@ -135,10 +125,7 @@ pub fn without_debris(line: [u8]) -> [u8] {
 
 pub const byte_order_mark: [u8; 3] = [0xef, 0xbb, 0xbf]
 const narrow_space = "\u{202f}"
-pub const digit_set = ascii_set("0123456789")
-const capital_set = ascii_set_where(c => c is 'A'..='Z')
 const color_set = ascii_set("0123456789;")
-const word_set = ascii_set_where(c => c is 'a'..='z' | 'A'..='Z' | '0'..='9' | '_')
 
 type Reader { rest: [u8] }
 
@@ -147,17 +134,14 @@ fn Reader.eat(edit self, prefix: [u8]) -> Bool {
   true
 }
 
-// Returns the word that comes next, which may be empty, and doesn't move past it.
-fn Reader.word(self) -> [u8] { @rest[..@rest.skip(0, word_set)] }
-
-// Like `eat`, but not if a letter or a digit comes next.
-fn Reader.eat_word(edit self, word: [u8]) -> Bool {
-  if @rest.get(word.size) is some(next) and (next.is_letter() or next.is_digit()) { return false }
-  @eat(word)
+// Reads Z, AM or PM, unless that only begins a longer word.
+fn Reader.eat_mark(edit self, mark: [u8]) -> Bool {
+  @rest = words.strip(@rest, mark, :mark) else return false
+  true
 }
 
 fn Reader.digits(edit self) -> [u8] {
-  found = @rest[..@rest.skip(0, digit_set)]
+  found = words.leading_digits(@rest)
   @rest = @rest[found.size..]
   found
 }
@@ -226,7 +210,8 @@ fn Reader.uptime(edit self) -> Stamp? {
 // Digits aren't a count if they run on, as in 0x7f, 250ms, 10.0.0.1 or 2026-10-25.
 fn Reader.ends_count(self) -> Bool {
   if @rest is ['.' | ':' | '-', '0'..='9', ..] | ['/', ..] { return false }
-  @word() is "" | "s" | "sec" | "secs" | "seconds"
+  not words.runs_on(:token, @rest)
+    or ["s", "sec", "secs", "seconds"].any(unit => words.strip(@rest, unit, :token) is not none)
 }
 
 // A date as it's written, which may not exist.
@@ -292,8 +277,7 @@ fn Reader.time_on(edit self, written: Date) -> Stamp? {
 
 // Digits after a comma are a CSV log's next column if they run on, as in 250,GET, 10.0.0.5 or 5f3a.
 fn Reader.continues_column(self) -> Bool {
-  @rest is [',', ..] | ['.', '0'..='9', ..]
-    or (@rest.decode_char(0) is some((next, _)) and unicode.is_letter(next))
+  @rest is [',', ..] | ['.', '0'..='9', ..] or words.runs_on(:fraction, @rest)
 }
 
 // An AM or a PM. It isn't clear if it could as well begin the message.
@@ -311,8 +295,8 @@ fn Reader.marker(self, has_year: Bool) -> Marker? {
 
   is_pm = ahead.rest[0] is 'P' | 'p'
   is_dotted = ahead.rest is [_, '.', 'M' | 'm', ..]
-  is_upper = ahead.eat_word("AM") or ahead.eat_word("PM")
-  if not (is_dotted or is_upper or ahead.eat_word("am") or ahead.eat_word("pm")) { return none }
+  is_upper = ahead.eat_mark("AM") or ahead.eat_mark("PM")
+  if not (is_dotted or is_upper or ahead.eat_mark("am") or ahead.eat_mark("pm")) { return none }
 
   // The kernel's messages may begin with "PM:", and in a syslog "pm" would be the host's name.
   is_ended = ahead.rest is [] | [' ' | '\t' | '\r' | ']' | ')' | ',' | ';' | '|', ..]
@@ -323,7 +307,7 @@ fn Reader.marker(self, has_year: Bool) -> Marker? {
 type BadOffset {}
 
 fn Reader.offset(edit self) -> Int? {
-  if @eat_word("Z") or @eat_word("z") { return 0 }
+  if @eat_mark("Z") or @eat_mark("z") { return 0 }
   named: Int? = if @eat_name("UTC") or @eat_name("GMT") { 0 } else { none }
   if @rest is ['+' | '-', '0'..='9', ..] {
     if has_two_points(@rest[1..]) { return named }
@@ -348,10 +332,7 @@ fn has_two_points(text: [u8]) -> Bool {
 
 // Reads any space and a zone's name, unless that only begins a word such as GMT_OFFSET.
 fn Reader.eat_name(edit self, name: [u8]) -> Bool {
-  var ahead = Reader { rest: @rest }
-  _ = ahead.eat(" ")
-  if not ahead.eat(name) or not ahead.word().is_empty() { return false }
-  @rest = ahead.rest
+  @rest = words.strip(@rest.strip_prefix(" ") else @rest, name, :token) else return false
   true
 }
 
@@ -378,7 +359,7 @@ fn Reader.likely_offset(edit self) -> Int? {
   size_before = @rest.size
   offset = try @signed_offset()
   has_minutes = size_before - @rest.size >= "+0100".size
-  runs_on = not @word().is_empty() or @rest is ['.', '0'..='9', ..]
+  runs_on = words.runs_on(:token, @rest) or @rest is ['.', '0'..='9', ..]
   is_likely = offset.abs() <= 14 * 3600 * second and offset % (900 * second) == 0
   if has_minutes and is_likely and not runs_on { offset } else { none }
 }

@@ -1,3 +1,4 @@
+import unicode
 import zone
 import server/scenarios
 import ./main { merged }
