@@ -1,6 +1,7 @@
 // Reads a line's stamp by the patterns that --format gives its log.
 import time
 import ./fitting { Fields }
+import ./offsets
 import ./patterns { Field, Pattern }
 import ./stamps { Stamp, Ticks, Wall }
 import ./units { second }
@@ -59,7 +60,7 @@ fn wall_of(fields: Fields) -> Wall? {
   offset: Int? = if is_utc(fields) {
     0
   } else if fields.get(:offset) is some(text) {
-    try stamps.parse_offset(text)
+    try offsets.parse(text)
   } else {
     none
   }

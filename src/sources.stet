@@ -3,9 +3,9 @@ import time
 import tzdata
 import zone { Zone }
 import ./logs { LogFile }
+import ./offsets
 import ./patterns { Pattern }
 import ./refusals { Refusal }
-import ./stamps
 import ./units
 
 pub data Source {
@@ -111,7 +111,7 @@ pub fn parse_zone(text: Str) -> Zone {
     fail Refusal.unusable("{text} can be read two ways, so write an offset such as +02:00")
   }
 
-  if stamps.parse_offset(text) is some(offset) {
+  if offsets.parse(text) is some(offset) {
     return Zone.from_changes(zone.Offset { seconds: offset / units.second, name: text }, [])
   }
 

@@ -1,7 +1,8 @@
 // Reads the stamp at the start of a line. What instant it means is left to the clocks module.
 import time
+import ./offsets
 import ./units { day, second }
-import ./words { digit_set }
+import ./words
 
 // A count of microseconds, cut short to a whole `unit`. So 12.5 s is anything up to 12.599999 s.
 pub data Ticks { micros: Int, unit: Int }
@@ -102,13 +103,6 @@ pub fn parse_instant(text: [u8]) -> Wall? {
   wall
 }
 
-// Reads a text that's all one offset, such as +02:00, and returns its microseconds.
-pub fn parse_offset(text: [u8]) -> Int? {
-  var reader = Reader { rest: text }
-  offset = reader.signed_offset()
-  if reader.rest.is_empty() { offset } else { none }
-}
-
 // Reads a text that's all one number of seconds. Returns none if it's longer than the calendar.
 pub fn parse_seconds(text: [u8]) -> Ticks? {
   var reader = Reader { rest: text }
@@ -134,7 +128,7 @@ fn Reader.eat(edit self, prefix: [u8]) -> Bool {
   true
 }
 
-// Reads Z, AM or PM, unless that only begins a longer word.
+// Reads AM or PM, unless that only begins a longer word.
 fn Reader.eat_mark(edit self, mark: [u8]) -> Bool {
   @rest = words.strip(@rest, mark, :mark) else return false
   true
@@ -260,9 +254,9 @@ fn Reader.time_on(edit self, written: Date) -> Stamp? {
     }
   }
 
-  after_time = @rest
-  offset = @offset() catch BadOffset(_) { return :impossible }
-  if offset is none { @rest = after_time }
+  own_zone = offsets.after_time(@rest) catch offsets.BadOffset(_) { return :impossible }
+  if own_zone is some(found) { @rest = found.rest }
+  offset = own_zone?.micros
 
   // This comes last, since the letters of a PM or a zone don't make a column of the digits.
   if after_seconds is [',', ..] and @rest.size == after_fraction.size and @continues_column() {
@@ -302,79 +296,4 @@ fn Reader.marker(self, has_year: Bool) -> Marker? {
   is_ended = ahead.rest is [] | [' ' | '\t' | '\r' | ']' | ')' | ',' | ';' | '|', ..]
   is_clear = not is_dotted and (not is_spaced or (is_ended and (is_upper or has_year)))
   Marker { is_pm, size: @rest.size - ahead.rest.size, is_clear }
-}
-
-type BadOffset {}
-
-fn Reader.offset(edit self) -> Int? {
-  if @eat_mark("Z") or @eat_mark("z") { return 0 }
-  named: Int? = if @eat_name("UTC") or @eat_name("GMT") { 0 } else { none }
-  if @rest is ['+' | '-', '0'..='9', ..] {
-    if has_two_points(@rest[1..]) { return named }
-
-    is_field = @rest[0] == '-' and @rest.get(@rest.skip(1, digit_set)) == '-'
-    if is_field { return @likely_offset() else named }
-    return @signed_offset() else fail BadOffset {}
-  }
-
-  @spaced_offset(needs_colon: named is not none) else named
-}
-
-// Says whether a text begins with a number such as 10.0.0.1 or 1.2.3.
-fn has_two_points(text: [u8]) -> Bool {
-  var reader = Reader { rest: text }
-  for _ in 0..2 {
-    if reader.digits().is_empty() or not reader.eat(".") { return false }
-  }
-
-  not reader.digits().is_empty()
-}
-
-// Reads any space and a zone's name, unless that only begins a word such as GMT_OFFSET.
-fn Reader.eat_name(edit self, name: [u8]) -> Bool {
-  @rest = words.strip(@rest.strip_prefix(" ") else @rest, name, :token) else return false
-  true
-}
-
-// Reads a space and an offset, or else nothing.
-fn Reader.spaced_offset(edit self, needs_colon: Bool) -> Int? {
-  var ahead = Reader { rest: @rest }
-  if not ahead.eat(" ") { return none }
-
-  has_colon = ahead.rest.get("+01".size) == ':'
-  if needs_colon and not has_colon { return none }
-
-  offset = try ahead.likely_offset()
-  after_offset = ahead.rest
-
-  // With seconds, as in +00:00:03, it's a length of time.
-  if has_colon and ahead.field(":", 2) is not none { return none }
-  @rest = after_offset
-  offset
-}
-
-// After a space or between hyphens, a number may be the start of the message, so it has to stand
-// alone and look like a real zone's.
-fn Reader.likely_offset(edit self) -> Int? {
-  size_before = @rest.size
-  offset = try @signed_offset()
-  has_minutes = size_before - @rest.size >= "+0100".size
-  runs_on = words.runs_on(:token, @rest) or @rest is ['.', '0'..='9', ..]
-  is_likely = offset.abs() <= 14 * 3600 * second and offset % (900 * second) == 0
-  if has_minutes and is_likely and not runs_on { offset } else { none }
-}
-
-// Reads +01, +0100 or +01:00.
-fn Reader.signed_offset(edit self) -> Int? {
-  sign = if @eat("+") { 1 } else if @eat("-") { -1 } else { return none }
-  found = @digits()
-  (hours, minutes) = match found.size {
-    2 if @rest is [':', '0'..='9', ..] => (try found.to_int(), try @field(":", 2))
-    2 => (try found.to_int(), 0)
-    4 => (try found[..2].to_int(), try found[2..].to_int())
-    else => return none
-  }
-
-  if hours > 23 or minutes > 59 { return none }
-  sign * (hours * 60 + minutes) * 60 * second
 }
