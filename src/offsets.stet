@@ -41,7 +41,7 @@ fn joined(text: [u8]) -> Offset? {
   signed(text) else fail BadOffset {}
 }
 
-// Says whether a text begins with a number such as 10.0.0.1 or 1.2.3.
+// Says whether the digits that begin a text run on through two points, as in 10.0.0.1 or 1.2.3.
 fn has_two_points(text: [u8]) -> Bool {
   var rest = text
   for _ in 0..2 {

@@ -1,11 +1,25 @@
 // Reads the stamp at the start of a line. What instant it means is left to the clocks module.
 import time
+import ./endings
 import ./offsets
-import ./units { day, second }
+import ./units { second }
 import ./words
 
 // A count of microseconds, cut short to a whole `unit`. So 12.5 s is anything up to 12.599999 s.
 pub data Ticks { micros: Int, unit: Int }
+
+// `fraction` is empty, or is a point or comma and digits. Those after the sixth are dropped.
+fn Ticks.of(seconds: Int, fraction: [u8]) -> Ticks {
+  var ticks = Ticks { micros: seconds * second, unit: second }
+  if fraction.is_empty() { return ticks }
+
+  for digit in fraction[1..].first_items(6) {
+    ticks.unit /= 10
+    ticks.micros += Int(digit - '0') * ticks.unit
+  }
+
+  ticks
+}
 
 // Returns the least and the most that the true count may be, if it can be off by `slack`.
 pub fn Ticks.bounds(self, slack: Int) -> (Int, Int) {
@@ -118,19 +132,12 @@ pub fn without_debris(line: [u8]) -> [u8] {
 }
 
 pub const byte_order_mark: [u8; 3] = [0xef, 0xbb, 0xbf]
-const narrow_space = "\u{202f}"
 const color_set = ascii_set("0123456789;")
 
 type Reader { rest: [u8] }
 
 fn Reader.eat(edit self, prefix: [u8]) -> Bool {
   @rest = @rest.strip_prefix(prefix) else return false
-  true
-}
-
-// Reads AM or PM, unless that only begins a longer word.
-fn Reader.eat_mark(edit self, mark: [u8]) -> Bool {
-  @rest = words.strip(@rest, mark, :mark) else return false
   true
 }
 
@@ -147,18 +154,11 @@ fn Reader.field(edit self, separator: [u8], size: Int) -> Int? {
   if found.size == size { found.to_int() } else { none }
 }
 
-// Reads any fraction of a second, after one of `points`. Digits after the sixth are dropped.
+// Reads any fraction of a second, after one of `points`.
 fn Reader.fraction(edit self, seconds: Int, points: [u8]) -> Ticks {
-  var ticks = Ticks { micros: seconds * second, unit: second }
-  if not (@rest is [point, '0'..='9', ..] and points.has(point)) { return ticks }
-
-  @rest = @rest[1..]
-  for digit in @digits().first_items(6) {
-    ticks.unit /= 10
-    ticks.micros += Int(digit - '0') * ticks.unit
-  }
-
-  ticks
+  found = words.leading_fraction(@rest, points)
+  @rest = @rest[found.size..]
+  Ticks.of(seconds, found)
 }
 
 // A power cut often leaves a run of NULs before the next line that's written, and a serial console
@@ -215,18 +215,18 @@ fn Reader.full_date(edit self) -> Date? {
   year = try @field("", 4)
   separator = if @rest.starts_with("/") { "/" } else { "-" }
   month = try @field(separator, 2)
-  day_of_month = try @field(separator, 2)
+  day = try @field(separator, 2)
   if not (@eat("T") or @eat(" ") or @eat("t")) { return none }
-  Date { year, month, day: day_of_month }
+  Date { year, month, day }
 }
 
 fn Reader.yearless_date(edit self) -> Date? {
   month = 1 + (try time.month_names.find_where(name => @rest.starts_with(name[..3])))
   @rest = @rest[3..]
   if not (@eat("  ") or @eat(" ")) { return none }
-  day_of_month = @digits()
-  if day_of_month.size > 2 or not @eat(" ") { return none }
-  Date { year: none, month, day: try day_of_month.to_int() }
+  day_digits = @digits()
+  if day_digits.size > 2 or not @eat(" ") { return none }
+  Date { year: none, month, day: try day_digits.to_int() }
 }
 
 fn Reader.hour_and_minute(edit self) -> (Int, Int)? {
@@ -238,62 +238,25 @@ fn Reader.hour_and_minute(edit self) -> (Int, Int)? {
 
 // Reads the time of day and any offset that follow a date.
 fn Reader.time_on(edit self, written: Date) -> Stamp? {
-  Date { year, month, day: day_of_month } = written
+  Date { year, month, day } = written
   (hour, minute) = try @hour_and_minute()
   seconds = try @field(":", 2)
-  whole_seconds = (hour * 60 + minute) * 60 + seconds
-  after_seconds = @rest
-  var ticks = @fraction(whole_seconds, ".,"), has_unread_marker = false
-  after_fraction = @rest
-  if @marker(has_year: year is not none) is some(marker) {
-    if marker.is_clear {
-      ticks.micros += marker.shift(hour)
-      @rest = @rest[marker.size..]
-    } else {
-      has_unread_marker = marker.shift(hour) != 0
-    }
+  ending = endings.read(@rest, hour, has_year: year is not none) catch offsets.BadOffset(_) {
+    return :impossible
   }
 
-  own_zone = offsets.after_time(@rest) catch offsets.BadOffset(_) { return :impossible }
-  if own_zone is some(found) { @rest = found.rest }
-  offset = own_zone?.micros
-
-  // This comes last, since the letters of a PM or a zone don't make a column of the digits.
-  if after_seconds is [',', ..] and @rest.size == after_fraction.size and @continues_column() {
-    ticks = Ticks { micros: whole_seconds * second, unit: second }
-    @rest = after_seconds
-  }
-
-  date = time.Date.of(year else units.any_leap_year, month, day_of_month)
+  @rest = ending.rest
+  date = time.Date.of(year else units.any_leap_year, month, day)
   if date is none or hour > 23 or minute > 59 or seconds > 59 { return :impossible }
-  :wall(Wall { year, month, day: day_of_month, time: ticks, offset, has_unread_marker })
-}
 
-// Digits after a comma are a CSV log's next column if they run on, as in 250,GET, 10.0.0.5 or 5f3a.
-fn Reader.continues_column(self) -> Bool {
-  @rest is [',', ..] | ['.', '0'..='9', ..] or words.runs_on(:fraction, @rest)
-}
-
-// An AM or a PM. It isn't clear if it could as well begin the message.
-data Marker { is_pm: Bool, size: Int, is_clear: Bool }
-
-fn Marker.shift(self, hour: Int) -> Int {
-  if @is_pm and hour < 12 { day / 2 } else if not @is_pm and hour == 12 { -day / 2 } else { 0 }
-}
-
-fn Reader.marker(self, has_year: Bool) -> Marker? {
-  var ahead = Reader { rest: @rest }
-  is_spaced = ahead.eat(" ")
-  _ = ahead.eat(narrow_space)
-  if ahead.rest is not ['A' | 'a' | 'P' | 'p', ..] { return none }
-
-  is_pm = ahead.rest[0] is 'P' | 'p'
-  is_dotted = ahead.rest is [_, '.', 'M' | 'm', ..]
-  is_upper = ahead.eat_mark("AM") or ahead.eat_mark("PM")
-  if not (is_dotted or is_upper or ahead.eat_mark("am") or ahead.eat_mark("pm")) { return none }
-
-  // The kernel's messages may begin with "PM:", and in a syslog "pm" would be the host's name.
-  is_ended = ahead.rest is [] | [' ' | '\t' | '\r' | ']' | ')' | ',' | ';' | '|', ..]
-  is_clear = not is_dotted and (not is_spaced or (is_ended and (is_upper or has_year)))
-  Marker { is_pm, size: @rest.size - ahead.rest.size, is_clear }
+  var ticks = Ticks.of((hour * 60 + minute) * 60 + seconds, ending.fraction)
+  ticks.micros += ending.shift
+  :wall(Wall {
+    year,
+    month,
+    day,
+    time: ticks,
+    offset: ending.offset,
+    has_unread_marker: ending.has_unread_marker,
+  })
 }

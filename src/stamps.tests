@@ -2,6 +2,7 @@ import unicode
 import zone
 import server/scenarios
 import ./main { merged }
+import ./units { day }
 
 const half_past_one = Ticks { micros: 5400 * second, unit: second }
 const hour = 3600 * second

@@ -38,5 +38,13 @@ pub fn leading_capitals(text: [u8]) -> [u8]? {
 // Returns the digits that begin a text, of which there may be none.
 pub fn leading_digits(text: [u8]) -> [u8] { text[..text.skip(0, digit_set)] }
 
+// Returns one of `points` and the digits after it, or nothing if a text doesn't begin with those.
+pub fn leading_fraction(text: [u8], points: [u8]) -> [u8] {
+  from text
+
+  is_fraction = text is [point, '0'..='9', ..] and points.has(point)
+  text[..if is_fraction { text.skip(1, digit_set) } else { 0 }]
+}
+
 pub const digit_set = ascii_set("0123456789")
 const capital_set = ascii_set_where(c => c is 'A'..='Z')
