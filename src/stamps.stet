@@ -53,15 +53,16 @@ pub fn detect(line: [u8]) -> Format? {
 
 // Says whether a line that has no stamp in its file's format might still be taken for an entry.
 pub fn resembles_stamp(line: [u8], format: Format?) -> Bool {
-  var reader = Reader { rest: line }
-  reader.skip_debris()
+  text = without_debris(line)
+  var reader = Reader { rest: text }
   while reader.eat(" ") or reader.eat("\t") or reader.eat_color() {}
+  if begins_with_minute(reader.rest) or parse(reader.rest, :kernel) is not none { return true }
+  if format != :any_number { return false }
 
-  begins_with_minute(reader.rest)
-    or parse(reader.rest, :kernel) is not none
-    or (format == :any_number
-      and (parse(reader.rest, :any_number) is not none
-        or line.trim_start_chars("\r") is ['0'..='9', ..] | ['[', '0'..='9', ..]))
+  // Digits that run on, as in 250ms, count only if nothing but carriage returns is before them.
+  debris = line[..line.size - text.size]
+  (text is ['0'..='9', ..] | ['[', '0'..='9', ..] and debris.all(byte => byte == '\r'))
+    or parse(reader.rest, :any_number) is not none
 }
 
 // Says whether a stamp comes right after a carriage return in the middle of a line.
