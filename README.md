@@ -192,7 +192,7 @@ Proved, whenever the command gets as far as an answer:
   and in order. Only line endings change, and control characters other than tabs, which are spelled out
   (src/report.stet).
 - **A pattern's hour.** The number under `%H`, with any AM or PM, becomes the right hour of the day. One
-  that no clock shows, such as 13 PM, gives no time (src/formats.stet).
+  that no clock shows, such as 13 PM, gives no time (src/pattern_stamps.stet).
 - **Each entry once.** The timeline has every entry once, and each file's entries in their order
   (src/timeline.stet). Unless writing fails, each is passed on for printing once, in that order
   (src/report.stet).

@@ -123,7 +123,7 @@ test "with years after the stamps, the command agrees with the model" with scena
   var incident = incidents.draw(seed)
   incident.add_numbers(seed_for_change(seed, 1))
   if seed % 3 == 0 { incident.spoil_stamps(seed_for_change(seed, 2)) }
-  if seed % 5 == 0 { incident.use_formats(seed_for_change(seed, 3)) }
+  if seed % 5 == 0 { incident.use_patterns(seed_for_change(seed, 3)) }
   check_against_model(incident)
 }
 
@@ -131,7 +131,7 @@ test "with patterns, names under %Z and whole minutes, the command agrees with t
     with scenarios {
   seed = u64(each(0..400))
   var incident = draw_each_kind(seed)
-  incident.use_formats(seed_for_change(seed, 1))
+  incident.use_patterns(seed_for_change(seed, 1))
   if seed % 2 == 0 { incident.drop_seconds() }
   if seed % 3 == 0 { incident.add_words(seed_for_change(seed, 2)) }
   check_against_model(incident)
@@ -164,7 +164,7 @@ test "a time gives the same ranges, brackets, notes and refusals by a pattern as
   var incident = draw_each_kind(seed)
   if seed % 3 == 0 { incident.spoil_stamps(seed_for_change(seed, 2)) }
   built_in = without_stamps(incident)
-  incident.use_formats(seed_for_change(seed, 1))
+  incident.use_patterns(seed_for_change(seed, 1))
   expect without_stamps(incident) == built_in
 }
 

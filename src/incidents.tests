@@ -59,7 +59,7 @@ pub data Logbook {
   slack: Int,
   is_year_given: Bool,
   entries: List<Entry> = [],
-  needs_format: Bool = false,  // its stamps aren't in a built-in form
+  has_patterns: Bool = false,  // its stamps aren't in a built-in form
 }
 
 pub type Event = entry(log: Size, entry: Size) | time(shown: Int, unit: Int)
@@ -173,15 +173,15 @@ pub fn Incident.add_numbers(edit self, seed: u64) {
 }
 
 // Has most logs write the same times in forms that only --format reads.
-pub fn Incident.use_formats(edit self, seed: u64) {
+pub fn Incident.use_patterns(edit self, seed: u64) {
   var rng = random.new(seed)
-  for edit log in @logs { log.needs_format = rng.below(4) > 0 }
+  for edit log in @logs { log.has_patterns = rng.below(4) > 0 }
 }
 
 // Leaves the seconds out of the local times that --format reads.
 pub fn Incident.drop_seconds(edit self) {
   for edit log in @logs {
-    if not (log.needs_format and log.style is :local | :yearless) { continue }
+    if not (log.has_patterns and log.style is :local | :yearless) { continue }
     log.unit = minute
     for edit entry in log.entries {
       entry.shown = entry.shown.map(shown => shown / minute * minute)
@@ -256,7 +256,7 @@ fn fraction_text(micros: Int, unit: Int) -> Text {
 fn Logbook.stamp_text(self, entry: Size) -> Text {
   shown = (@entries[entry].shown else @entries[entry].ignored) else {
     if entry == 0 and @entries.size > 1 { return "cut off" }
-    if @needs_format { return damaged_unusual_stamp(@style) }
+    if @has_patterns { return damaged_pattern_stamp(@style) }
     return match @style {
       :utc | :local => "2026-06-30 23:59:60"
       :yearless => "Feb 30 12:00:00"
@@ -264,7 +264,7 @@ fn Logbook.stamp_text(self, entry: Size) -> Text {
     }
   }
 
-  if @needs_format { return @unusual_stamp_text(shown) }
+  if @has_patterns { return @pattern_stamp_text(shown) }
 
   fraction = fraction_text(shown, @unit)
   match @style {
@@ -275,7 +275,7 @@ fn Logbook.stamp_text(self, entry: Size) -> Text {
   }
 }
 
-fn Logbook.unusual_stamp_text(self, shown: Int) -> Text {
+fn Logbook.pattern_stamp_text(self, shown: Int) -> Text {
   fraction = fraction_text(shown, @unit)
   seconds = if @unit == minute { "" } else { ":%S{fraction}" }
   match @style {
@@ -286,7 +286,7 @@ fn Logbook.unusual_stamp_text(self, shown: Int) -> Text {
   }
 }
 
-table damaged_unusual_stamp(style: Style) -> Str {
+table damaged_pattern_stamp(style: Style) -> Str {
   :utc or :uptime => "t=999999999999999"
   :local          => "[30/Jun/2026 13:00:00 PM"
   :yearless       => "I1301 12:00:00"
@@ -340,7 +340,7 @@ pub fn Incident.options(self) -> Text {
   if @is_shown_locally { options.push("--display-zone {@place.zone}") }
   for log in @logs {
     if log.slack > 0 { options.push("--slack {log.name}={log.slack}us") }
-    if log.needs_format {
+    if log.has_patterns {
       for pattern in log.patterns() { options.push("--format '{log.name}={pattern}'") }
     } else if log.style == :uptime and log.unit == second {
       options.push("--uptime {log.name}")

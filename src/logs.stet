@@ -1,10 +1,10 @@
 // Divides a file into entries. A line with a stamp begins an entry, and the lines below it that
 // have none belong to it.
 import time
-import ./formats
+import ./pattern_stamps
 import ./patterns { Pattern }
 import ./refusals { Refusal }
-import ./stamps { Format, Stamp }
+import ./stamps { BuiltInForm, Stamp }
 
 // `start` is the entry's offset in the file, and `line` is its first line, counted from 1. Only
 // the text above a file's first stamp has no stamp, and an entry whose stamp is ignored.
@@ -18,7 +18,7 @@ pub type LogFile {
   pub readonly name: Text,
   pub readonly entries: List<Entry>,
   pub readonly line_count: Size,
-  // Lines with a stamp that begins no entry, such as one in another format than the file's.
+  // Lines with a stamp that begins no entry, such as one in another form than the file's.
   pub readonly foreign_lines: List<Size>,
   pub readonly has_patterns: Bool = false,
   zone_names: List<NameRun> = [],
@@ -33,14 +33,14 @@ spec fn divides(entries: [Entry], size: Int) -> Bool {
     and every at in 1..entries.size { entries[at - 1].start < entries[at].start }
 }
 
-// Unless a format or some patterns are given, the file's first stamp decides the format.
+// Unless a form or some patterns are given, the file's first stamp decides the form.
 pub fn parse(
   name: Str,
   take bytes: List<u8>,
-  given_format: Format? = none,
+  given_form: BuiltInForm? = none,
   patterns: [Pattern] = [],
 ) -> LogFile {
-  require given_format is none or patterns.is_empty()
+  require given_form is none or patterns.is_empty()
 
   // Nothing of the file is lost, unless it's blank after any byte-order mark.
   claim if succeeds {
@@ -51,18 +51,18 @@ pub fn parse(
 
   has_patterns = not patterns.is_empty()
   var entries = List<Entry>(), foreign_lines = List<Size>(), zone_names = List<NameRun>()
-  var format = given_format, start: Size = 0, line_count: Size = 0
+  var form = given_form, start: Size = 0, line_count: Size = 0
   while start < bytes.size {
     line = first_line(bytes[start..])
     if start == 0 or bytes[start - 1] == '\n' { line_count += 1 }
-    found = if has_patterns { formats.read(patterns, line) } else { none }
-    if format is none and not has_patterns { format = stamps.detect(line) }
-    stamp = if format is some(known) { stamps.parse(line, known) } else { found?.stamp }
+    found = if has_patterns { pattern_stamps.read(patterns, line) } else { none }
+    if form is none and not has_patterns { form = stamps.detect(line) }
+    stamp = if form is some(known) { stamps.parse(line, known) } else { found?.stamp }
     if stamp is not none and entries.size == 1 and is_blank(bytes[..start]) {
       entries[0].stamp = stamp  // Blank lines at the top aren't an entry of their own.
     } else if stamp is not none or entries.is_empty() {
       entries.push(Entry { start, line: line_count, stamp })
-    } else if stamps.resembles_stamp(line, format) {
+    } else if stamps.resembles_stamp(line, form) {
       foreign_lines.push(line_count)
     }
 

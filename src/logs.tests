@@ -10,7 +10,7 @@ fn entries_of(text: Str) -> List<Text> {
   })
 }
 
-table stamp_in(format: Format) -> Str {
+table stamp_in(form: BuiltInForm) -> Str {
   :dated      => "2026-10-25 01:30:00"
   :yearless   => "Oct 25 01:30:00"
   :kernel     => "[ 5000.25]"
@@ -47,12 +47,12 @@ test "each line is found in the entry that it's part of" {
 }
 
 test "digits that are only part of a word, an address or a time begin no entry" (
-  format: Format,
+  form: BuiltInForm,
   large: u32,
   small: u8,
 ) {
   moment = Moment.from_seconds(large)
-  stamp = stamp_in(format)
+  stamp = stamp_in(form)
   for line in [
     "0x{large.hex(8)} in main",
     large.be_bytes().map(byte => "{byte}").join("."),
@@ -64,7 +64,7 @@ test "digits that are only part of a word, an address or a time begin no entry" 
     zone.format("%F", moment),
     zone.format("[%d/%b/%Y]", moment),
   ] {
-    log = parse("a", "{stamp}\n{line}\n{stamp}".bytes, format)
+    log = parse("a", "{stamp}\n{line}\n{stamp}".bytes, form)
     expect log.entries.map(entry => entry.line) == [1, 3]
   }
 }
@@ -107,20 +107,20 @@ test "the first entry after a power cut isn't lost in the line that was cut off"
 }
 
 test "wherever a power cut ends a log, what's written afterward keeps its entries" {
-  format = each(Format.all)
-  stamp = stamp_in(format)
+  form = each(BuiltInForm.all)
+  stamp = stamp_in(form)
   written = "{stamp} a\r\n  b\n{stamp} c\n"
   for cut in stamp.size..=written.size {
     kept = written[..cut]
     gap = "\u{0}".repeat(2 + cut % 3 * 2000)
-    before = parse("a", kept.bytes, format).entries
-    after = parse("a", "{gap}{written}".bytes, format).entries.map(entry => Entry {
+    before = parse("a", kept.bytes, form).entries
+    after = parse("a", "{gap}{written}".bytes, form).entries.map(entry => Entry {
       ..entry,
       start: entry.start + cut,
       line: entry.line + kept.count("\n"),
     })
 
-    expect parse("a", "{kept}{gap}{written}".bytes, format).entries == before + after
+    expect parse("a", "{kept}{gap}{written}".bytes, form).entries == before + after
   }
 }
 
@@ -205,10 +205,10 @@ type Content = stamp | indented_stamp | message
 
 test "whatever unseen bytes begin its lines, a log has the same stamps and notes" (
   lines: List<(List<Debris>, Content)>,
-  format: Format,
+  form: BuiltInForm,
   has_pattern: Bool,
 ) {
-  stamp = if has_pattern { "Jul  1 12:00:00" } else { stamp_in(format) }
+  stamp = if has_pattern { "Jul  1 12:00:00" } else { stamp_in(form) }
   var clean = "{stamp}", littered = "{stamp}"
   for (debris, content) in lines {
     line = match content {
@@ -225,7 +225,7 @@ test "whatever unseen bytes begin its lines, a log has the same stamps and notes
     log = if has_pattern {
       parse("a", text.bytes, patterns: [patterns.parse("%b %d %H:%M:%S")])
     } else {
-      parse("a", text.bytes, format)
+      parse("a", text.bytes, form)
     }
 
     (log.entries.map(entry => (entry.line, entry.stamp)), log.foreign_lines)
@@ -242,18 +242,18 @@ test "whatever unseen bytes begin a file, its first stamp and the word after it 
 }
 
 test "a line is noted once if built-in stamps follow its carriage returns, and stays whole" (
-  pieces: List<Format?>,
-  format: Format,
+  pieces: List<BuiltInForm?>,
+  form: BuiltInForm,
   has_pattern: Bool,
 ) {
   rest = pieces.map(piece => "\r{piece.map(stamp_in) else ""}").join("")
   is_noted = pieces.any(piece => piece is some(:dated | :yearless | :kernel))
-  stamp = if has_pattern { "t=5" } else { stamp_in(format) }
+  stamp = if has_pattern { "t=5" } else { stamp_in(form) }
   text = "top{rest}\n{stamp} up{rest}\n\rat main{rest}\n {stamp_in(:kernel)}{rest}\r\n"
   log = if has_pattern {
     parse("a", text.bytes, patterns: [patterns.parse("t=%u")])
   } else {
-    parse("a", text.bytes, format)
+    parse("a", text.bytes, form)
   }
 
   expect log.entries.map(entry => entry.line) == [1, 2]
@@ -290,7 +290,7 @@ test "digits that run on aren't noted after a NUL or a byte-order mark" {
 
 // The note on a stamp that begins no entry
 
-test "a stamp in another format is part of a message, and is noted" {
+test "a stamp in another form is part of a message, and is noted" {
   text = "Oct 25 01:30:00 dump:\n[1.0] a\n"
   expect entries_of(text) == ["1:Oct 25 01:30:00 dump:|[1.0] a"]
   expect parse("a", text.bytes).foreign_lines == [2]
@@ -319,7 +319,7 @@ table Lead | text: Str {
 
 test "whatever leads up to a stamp, its line begins an entry or is noted" (
   leads: List<Lead>,
-  format: Format,
+  form: BuiltInForm,
   seconds: u32,
 ) {
   lead = leads.map(part => part.text).join("")
@@ -327,26 +327,25 @@ test "whatever leads up to a stamp, its line begins an entry or is noted" (
     "%F %T", "%b %e %T", "[%Y/%m/%d %T]", "%F %H:%M", "[%FT%H:%MZ]", "%Ft%Tz", "%Ft%H:%Mz",
     "%b %e %-H:%M: up",
   ].map(pattern => zone.format(pattern, Moment.from_seconds(seconds)))
-    + ["[ {seconds}.25] up", stamp_in(format)]
+    + ["[ {seconds}.25] up", stamp_in(form)]
   for line in stamped {
-    log = parse("a", "{stamp_in(format)}\n{lead}{line}".bytes, format)
-    is_entry = stamps.parse("{lead}{line}", format) is not none
+    log = parse("a", "{stamp_in(form)}\n{lead}{line}".bytes, form)
+    is_entry = stamps.parse("{lead}{line}", form) is not none
     expect (log.entries.size, log.foreign_lines.size) == if is_entry { (2, 0) } else { (1, 1) }
   }
 }
 
 test "a line with no stamp after its indent or its color isn't noted" {
-  format = each(Format.all)
+  form = each(BuiltInForm.all)
   line = each("", "at 2026-07-01 14:00", "2026-07-01", "Jul  1 14", "14:00:00", "0x7f", "250ms")
   lead = each("  ", "\u{1b}[31m")
-  expect parse("a", "{stamp_in(format)}\n{lead}{line}".bytes, format).foreign_lines.is_empty()
+  expect parse("a", "{stamp_in(form)}\n{lead}{line}".bytes, form).foreign_lines.is_empty()
 }
 
 test "a bare count is noted only in a log of bare counts, and only a color code is skipped" {
-  format = each(Format.all)
-  text = "{stamp_in(format)}\n  404 Not Found\n\u{1b}[2K[1.0]\n\u{1b}[1[1.0]"
-  expect parse("a", text.bytes, format).foreign_lines
-    == if format == :any_number { [2] } else { [] }
+  form = each(BuiltInForm.all)
+  text = "{stamp_in(form)}\n  404 Not Found\n\u{1b}[2K[1.0]\n\u{1b}[1[1.0]"
+  expect parse("a", text.bytes, form).foreign_lines == if form == :any_number { [2] } else { [] }
 }
 
 test "a line that fits no pattern is noted if it begins with a built-in stamp" (leads: List<Lead>) {

@@ -9,7 +9,7 @@ import ./matches
 import ./refusals { Refusal }
 import ./report
 import ./sources { Source }
-import ./stamps { Format }
+import ./stamps { BuiltInForm }
 
 // Merges logs into one timeline, and brackets the entries whose order can't be known.
 // An EVENT is LOG:LINE, or a time such as 2026-10-25T01:30:00Z.
@@ -60,9 +60,9 @@ fn read_sources(options: Options) -> List<Source> {
     }
 
     seen.push(stat)
-    format: Format? = if uptime_logs.has(at) { :any_number } else { none }
+    form: BuiltInForm? = if uptime_logs.has(at) { :any_number } else { none }
     bytes = io.reader(file.path()).read_all()
-    var source = Source { log: logs.parse(names[at], bytes, format, patterns[at]) }
+    var source = Source { log: logs.parse(names[at], bytes, form, patterns[at]) }
     if zones[at] is some(text) { source.zone = sources.parse_zone(text) }
     if years[at] is some(text) { source.year = sources.parse_year(text) }
     if slacks[at] is some(text) { source.slack = sources.parse_tolerance(text) }

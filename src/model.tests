@@ -98,7 +98,7 @@ fn stamp_spans(incident: Incident, log: Logbook, shown: Int, word: Text?) -> Lis
   }
 
   named = instants.filter(instant => word is not none and place.name_at(instant) == word)
-  must_be_named = log.needs_format and log.style != :utc and word is not none
+  must_be_named = log.has_patterns and log.style != :utc and word is not none
   passes = if named.size == 1 or must_be_named { named } else { instants }
   passes.map(instant => (instant - log.slack, instant + log.unit - 1 + log.slack))
 }
@@ -124,7 +124,7 @@ fn has_jitter(incident: Incident, log: Logbook) -> Bool {
 
 // Says whether the first usable stamp is followed by a year that isn't its own.
 fn names_other_year(log: Logbook) -> Bool {
-  if log.style != :yearless or log.needs_format { return false }
+  if log.style != :yearless or log.has_patterns { return false }
   first = log.entries.first_where(entry => entry.shown is not none) else return false
   first.word is none
     and (first.shown, first.number) is (some(shown), some(number))

@@ -1,4 +1,5 @@
-// Reads the stamp at the start of a line. What instant it means is left to the clocks module.
+// Reads a stamp in a built-in form at the start of a line. What instant it means is left to the
+// clocks module.
 import time
 import ./endings
 import ./offsets
@@ -40,24 +41,24 @@ pub data Wall {
 // An impossible stamp has the right shape, but names a time such as February 30.
 pub type Stamp = wall(Wall) | uptime(Ticks) | impossible
 
-pub type Format =
+pub type BuiltInForm =
   | dated       // 2026-10-25 01:30:00
   | yearless    // Oct 25 01:30:00
   | kernel      // [   12.345678]
   | any_number  // 12 or 12.5, as seconds since boot
 
-// Returns the format of the line's stamp. Too many lines begin with a number to guess `any_number`.
-pub fn detect(line: [u8]) -> Format? {
-  [Format.dated, :yearless, :kernel].first_where(format => parse(line, format) is not none)
+// Returns the form of the line's stamp. Too many lines begin with a number to guess `any_number`.
+pub fn detect(line: [u8]) -> BuiltInForm? {
+  [BuiltInForm.dated, :yearless, :kernel].first_where(form => parse(line, form) is not none)
 }
 
-// Says whether a line that has no stamp in its file's format might still be taken for an entry.
-pub fn resembles_stamp(line: [u8], format: Format?) -> Bool {
+// Says whether a line that has no stamp in its file's form might still be taken for an entry.
+pub fn resembles_stamp(line: [u8], form: BuiltInForm?) -> Bool {
   text = without_debris(line)
   var reader = Reader { rest: text }
   while reader.eat(" ") or reader.eat("\t") or reader.eat_color() {}
   if begins_with_minute(reader.rest) or parse(reader.rest, :kernel) is not none { return true }
-  if format != :any_number { return false }
+  if form != :any_number { return false }
 
   // Digits that run on, as in 250ms, count only if nothing but carriage returns is before them.
   debris = line[..line.size - text.size]
@@ -85,9 +86,9 @@ fn begins_with_minute(text: [u8]) -> Bool {
   date is not none and reader.hour_and_minute() is not none
 }
 
-pub fn parse(line: [u8], format: Format) -> Stamp? {
+pub fn parse(line: [u8], form: BuiltInForm) -> Stamp? {
   var reader = Reader { rest: line }
-  reader.stamp(format)
+  reader.stamp(form)
 }
 
 // Returns the whole word of capital letters that's one space after the line's stamp.
@@ -174,18 +175,18 @@ fn Reader.eat_color(edit self) -> Bool {
   true
 }
 
-fn Reader.stamp(edit self, format: Format) -> Stamp? {
+fn Reader.stamp(edit self, form: BuiltInForm) -> Stamp? {
   @skip_debris()
   is_bracketed = @eat("[")
-  match format {
+  match form {
     :dated => @time_on(try @full_date())
     :yearless => @time_on(try @yearless_date())
     :kernel | :any_number => {
       while is_bracketed and @eat(" ") {}
       stamp = try @uptime()
       is_whole = stamp is :uptime(ticks) and ticks.unit == second
-      if format == :kernel and (is_whole or not is_bracketed or not @eat("]")) { return none }
-      if format == :any_number and not @ends_count() { return none }
+      if form == :kernel and (is_whole or not is_bracketed or not @eat("]")) { return none }
+      if form == :any_number and not @ends_count() { return none }
       stamp
     }
   }

@@ -96,12 +96,12 @@ test "an instant needs a year and an offset, and nothing after them" {
     is none
 }
 
-test "a damaged stamp never panics" (position: u8, new_byte: u8?, format: Format) {
+test "a damaged stamp never panics" (position: u8, new_byte: u8?, form: BuiltInForm) {
   for sample in ["[2026-10-25 01:30:00.25 PM +01:00]", "Oct  5 01:30:00 UTC", "[  12.5] up"] {
     var line = copy sample.bytes
     at = Int(position) % line.size
     if new_byte is some(byte) { line[at] = byte } else { line.truncate(at) }
-    _ = parse(line, format)
+    _ = parse(line, form)
   }
 }
 
