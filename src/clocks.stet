@@ -8,7 +8,7 @@ import ./stamps { Ticks, Wall }
 import ./years
 import ./units
 
-// Returns the readings of each entry. `first_year` is for a log whose stamps have no year.
+// Returns the readings of each entry. `first_year` is the first usable stamp's, if it has none.
 pub fn read_log(source: Source, first_year: Int?) -> List<Readings> {
   claim if succeeds { result.size == source.log.entries.size }
 
@@ -36,7 +36,7 @@ fn check_written_year(source: Source, first_year: Int) {
   written = log.year_after_stamp(first) else return
   if written == first_year { return }
 
-  culprit = if source.year is none { "the matches put" } else { "--year puts" }
+  culprit = if source.given_year is none { "the matches put" } else { "--year puts" }
   fail Refusal.contradiction(
     "{log.place(first)} has {written} after its stamp, but {culprit} it in {first_year}. "
       + "With --format, a pattern can read that number as the year, or leave it out"

@@ -12,7 +12,7 @@ import ./units
 
 // What's known of one log. Both lists have an item for each entry.
 pub data Timing {
-  first_year: Int?,
+  first_year: Int?,  // the first usable stamp's, whether it was given or the matches settled it
   boot_starts: Set<Size>,
   readings: List<Readings>,
   ranges: List<Span>,
@@ -43,7 +43,7 @@ pub fn weigh(sources: [Source], known: [Match]) -> List<Timing> {
 
 // A log's stamps say nothing until its year is settled, and then they may settle another log's.
 fn try_weigh(sources: [Source], known: [Match]) -> List<Timing>? {
-  var first_years = sources.map(source => source.year)
+  var first_years = sources.map(source => source.given_year)
   loop {
     timings = try solve_with_years(sources, known, first_years)
     var has_learned = false

@@ -64,7 +64,7 @@ fn read_sources(options: Options) -> List<Source> {
     bytes = io.reader(file.path()).read_all()
     var source = Source { log: logs.parse(names[at], bytes, form, patterns[at]) }
     if zones[at] is some(text) { source.zone = sources.parse_zone(text) }
-    if years[at] is some(text) { source.year = sources.parse_year(text) }
+    if years[at] is some(text) { source.given_year = sources.parse_year(text) }
     if slacks[at] is some(text) { source.slack = sources.parse_tolerance(text) }
     found.push(source)
   }

@@ -25,7 +25,11 @@ fn about_years(source: Source, timing: Timing) -> List<Remark> {
   }
 
   [
-    remark_on(source, verdict, at => at == 0 and source.year is none and source.log.lacks_years()),
+    remark_on(
+      source,
+      verdict,
+      at => at == 0 and source.given_year is none and source.log.lacks_years(),
+    ),
     remark_on(
       source,
       "the date falls, so this is taken as a new year",

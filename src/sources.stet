@@ -11,7 +11,7 @@ import ./units
 pub data Source {
   log: LogFile,
   zone: Zone? = none,
-  year: Int? = none,           // the first entry's year, if the stamps have none
+  given_year: Int? = none,     // the first usable stamp's year, as --year gives it
   slack: Int = 0,              // how many microseconds each stamp may be off, either way
   reboots: Set<Size> = Set(),  // the entries that are declared to be the first of a boot
 }

@@ -10,7 +10,7 @@ const max_days_out_of_order = 31
 
 const days_in_year = 366
 
-// Returns, for each entry, how many years after the first entry's its year is.
+// Returns, for each entry, how many years after the first usable stamp's its year is.
 pub fn count_from_first(source: Source) -> List<Int> {
   // Both stamps of a step may be off, and a leap day and a change of the clocks can each add a day.
   whole_days = 2 * source.slack / units.day
@@ -39,7 +39,7 @@ pub fn count_from_first(source: Source) -> List<Int> {
 
 pub type Verdict = settled(Int) | open | none_fits
 
-// Looks for the year of the first entry, given the ranges that the other evidence allows.
+// Looks for the year of the first usable stamp, given the ranges that the other evidence allows.
 pub fn infer(source: Source, ranges: [Span]) -> Verdict {
   // A line with no usable stamp may be any number of years from its neighbors, so it's left out.
   stamped = List
@@ -65,8 +65,8 @@ pub fn infer(source: Source, ranges: [Span]) -> Verdict {
   }
 }
 
-// Returns the lowest and the highest year that the first entry could have, or none if the stamped
-// entries are unbounded on one side.
+// Returns the lowest and the highest year that the first usable stamp could have, or none if the
+// stamped entries are unbounded on one side.
 fn years_to_try(source: Source, stamped: [Size], ranges: [Span], counts: [Int]) -> (Int, Int)? {
   first = try stamped.first_where(at => spans.date_of(ranges[at].earliest) is not none)
   last = try stamped.last_where(at => spans.date_of(ranges[at].latest) is not none)

@@ -60,7 +60,7 @@ test "stamps that are off by no more than the slack are read in their true years
   }
 }
 
-test "a given year is the first entry's, and moves on when the date falls" with scenarios {
+test "a given year is the first usable stamp's, and moves on when the date falls" with scenarios {
   expect merged(["Jan  5 12:00:00\nDec 31 23:59:59\nFeb 29 00:00:00"], "--zone UTC --year 2027")
     == """
       # a:3: the date falls, so this is taken as a new year
@@ -224,7 +224,7 @@ test "a later entry can rule out a year that the best matched one allows" {
     == :settled(2028)
 }
 
-test "an entry that's years into the log settles the year of the first" {
+test "an entry that's years into the log settles the year of the first stamp" {
   log = logs.parse("a", "Jul  1 12:00:00Z\nJan  1 12:00:00Z\n".repeat(5).bytes)
   noon = noon_on(2026, 1, 1) else panic("a valid date")
   var ranges = List.filled(9, Span { earliest: -spans.horizon, latest: noon })
