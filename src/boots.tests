@@ -6,7 +6,7 @@ import ./units
 // Where a boot begins
 
 fn starts_of(counts: Str, slack_seconds: Int) -> List<Size> {
-  log = logs.parse("a", counts.replace(" ", "\n").bytes, :any_number)
+  log = logs.parse("a", counts.replace(" ", "\n").bytes, :built_in(:any_number))
   find(Source { log, slack: slack_seconds * units.second }).keys()
 }
 

@@ -20,7 +20,7 @@ pub fn read_log(source: Source, first_year: Int?) -> List<Readings> {
     readings.push(read_entry(source, at, first_year.map(year => year + count)))
   }
 
-  if source.log.has_patterns { check_zone_names(source, readings) }
+  if source.log.has_zone_names() { check_zone_names(source, readings) }
   check_line_order(source, readings)
   readings
 }
@@ -29,7 +29,7 @@ pub fn read_log(source: Source, first_year: Int?) -> List<Readings> {
 // year, but nothing may overrule it.
 fn check_written_year(source: Source, first_year: Int) {
   log = source.log
-  if log.has_patterns or not log.lacks_years() { return }
+  if not log.lacks_years() { return }
 
   first = log.entries.find_where(entry => entry.stamp is some(:wall(_)))
     else panic("a log that lacks years has a usable stamp")
@@ -65,8 +65,7 @@ pub fn read_entry(source: Source, entry: Size, missing_year: Int?) -> Readings {
 fn named_pass(source: Source, entry: Size, readings: Readings) -> Span? {
   if not readings.is_repeated() { return none }
 
-  log = source.log
-  word = try if log.has_patterns { log.zone_name(entry) } else { log.capitals_after_stamp(entry) }
+  word = try source.log.pass_name(entry)
   names_first = offset_of_reading(source, readings.first.earliest).name.bytes == word
   names_second = offset_of_reading(source, readings.second.earliest).name.bytes == word
   if names_first == names_second { return none }

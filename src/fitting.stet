@@ -13,6 +13,8 @@ pub fn Fields.get(self, field: Field) -> [u8]? {
 }
 
 pub fn fit(pattern: Pattern, line: [u8]) -> Fields? {
+  from line
+
   var fitter = Fitter { line, fields: Fields { texts: [line[..0]; Field.all.size] } }
   last = pattern.sections.size - 1
   var end = try fitter.fit_section(pattern.sections[0], 0, is_last: last == 0)

@@ -1,10 +1,9 @@
 // Divides a file into entries. A line with a stamp begins an entry, and the lines below it that
 // have none belong to it.
 import time
-import ./pattern_stamps
-import ./patterns { Pattern }
+import ./notations { Notation }
 import ./refusals { Refusal }
-import ./stamps { BuiltInForm, Stamp }
+import ./stamps { Stamp }
 
 // `start` is the entry's offset in the file, and `line` is its first line, counted from 1. Only
 // the text above a file's first stamp has no stamp, and an entry whose stamp is ignored.
@@ -20,7 +19,7 @@ pub type LogFile {
   pub readonly line_count: Size,
   // Lines with a stamp that begins no entry, such as one in another form than the file's.
   pub readonly foreign_lines: List<Size>,
-  pub readonly has_patterns: Bool = false,
+  notation: Notation,
   zone_names: List<NameRun> = [],
   bytes: List<u8>,
 }
@@ -33,15 +32,7 @@ spec fn divides(entries: [Entry], size: Int) -> Bool {
     and every at in 1..entries.size { entries[at - 1].start < entries[at].start }
 }
 
-// Unless a form or some patterns are given, the file's first stamp decides the form.
-pub fn parse(
-  name: Str,
-  take bytes: List<u8>,
-  given_form: BuiltInForm? = none,
-  patterns: [Pattern] = [],
-) -> LogFile {
-  require given_form is none or patterns.is_empty()
-
+pub fn parse(name: Str, take bytes: List<u8>, take given: Notation = :undetected) -> LogFile {
   // Nothing of the file is lost, unless it's blank after any byte-order mark.
   claim if succeeds {
     result.bytes == old bytes
@@ -49,20 +40,18 @@ pub fn parse(
       or ((old bytes) is [0xef, 0xbb, 0xbf, ..] and (old bytes)[3..].trim().is_empty())
   }
 
-  has_patterns = not patterns.is_empty()
   var entries = List<Entry>(), foreign_lines = List<Size>(), zone_names = List<NameRun>()
-  var form = given_form, start: Size = 0, line_count: Size = 0
+  var notation = given, start: Size = 0, line_count: Size = 0
   while start < bytes.size {
     line = first_line(bytes[start..])
     if start == 0 or bytes[start - 1] == '\n' { line_count += 1 }
-    found = if has_patterns { pattern_stamps.read(patterns, line) } else { none }
-    if form is none and not has_patterns { form = stamps.detect(line) }
-    stamp = if form is some(known) { stamps.parse(line, known) } else { found?.stamp }
+    found = notation.read(line)
+    stamp = found?.stamp
     if stamp is not none and entries.size == 1 and is_blank(bytes[..start]) {
       entries[0].stamp = stamp  // Blank lines at the top aren't an entry of their own.
     } else if stamp is not none or entries.is_empty() {
       entries.push(Entry { start, line: line_count, stamp })
-    } else if stamps.resembles_stamp(line, form) {
+    } else if notation.resembles_stamp(line) {
       foreign_lines.push(line_count)
     }
 
@@ -80,14 +69,14 @@ pub fn parse(
 
   if entries is [only] and only.stamp is none {
     if is_blank(bytes) {
-      return LogFile { name, entries: [], line_count: 0, foreign_lines, bytes: [] }
+      return LogFile { name, entries: [], line_count: 0, foreign_lines, notation, bytes: [] }
     }
 
-    if has_patterns { fail Refusal.unusable("{name}: no line fits its --format") }
+    if notation is :patterns(_) { fail Refusal.unusable("{name}: no line fits its --format") }
     fail Refusal.unusable("{name}: no line begins with a stamp in a known format")
   }
 
-  LogFile { name, entries, line_count, foreign_lines, has_patterns, zone_names, bytes }
+  LogFile { name, entries, line_count, foreign_lines, notation, zone_names, bytes }
 }
 
 fn keep_zone_name(edit runs: List<NameRun>, entry: Size, word: [u8]?) {
@@ -154,12 +143,17 @@ spec fn are_lines_of(lines: [[u8]], text: [u8]) -> Bool {
     }
 }
 
-// Few entries need this word, so it's read again here, and isn't kept with every stamp.
-pub fn LogFile.capitals_after_stamp(self, entry: Size) -> [u8]? {
+// Returns the word that may name an entry's pass of a repeated hour. Few entries need it, so the
+// one after a built-in stamp is read again here, and isn't kept with every stamp.
+pub fn LogFile.pass_name(self, entry: Size) -> [u8]? {
+  if @notation is :patterns(_) { return @zone_name(entry) }
   stamps.capitals_after(@stamped_line(entry))
 }
 
+// Returns the number after an entry's stamp, if it could be a year. A pattern reads only what it
+// names, so there's none under one.
 pub fn LogFile.year_after_stamp(self, entry: Size) -> Int? {
+  if @notation is :patterns(_) { return none }
   stamps.year_after(@stamped_line(entry))
 }
 
@@ -173,6 +167,8 @@ fn LogFile.stamped_line(self, entry: Size) -> [u8] {
 pub fn LogFile.zone_name(self, entry: Size) -> [u8]? {
   last_word(@zone_names[..@zone_names.partition_point(run => run.first <= entry)])
 }
+
+pub fn LogFile.has_zone_names(self) -> Bool { not @zone_names.is_empty() }
 
 // Names an entry for the user, as in app.log:12.
 pub fn LogFile.place(self, entry: Size) -> Text { "{@name}:{@entries[entry].line}" }

@@ -1,6 +1,8 @@
 import zone
 import server/scenarios
 import ./main { merged, refused }
+import ./patterns
+import ./stamps { BuiltInForm }
 
 // Returns each entry as its first line's number and its lines, as in "1:a|b".
 fn entries_of(text: Str) -> List<Text> {
@@ -9,6 +11,8 @@ fn entries_of(text: Str) -> List<Text> {
     "{log.entries[at].line}:{log.lines_of(at).map(line => line.utf8_lossy()).join("|")}"
   })
 }
+
+fn by_pattern(text: Str) -> Notation { :patterns([patterns.parse(text)]) }
 
 table stamp_in(form: BuiltInForm) -> Str {
   :dated      => "2026-10-25 01:30:00"
@@ -37,7 +41,7 @@ test "text above the first stamp is an entry of its own, unless it's blank" {
 test "a blank file has no entries, and one with no stamps is refused" {
   expect entries_of(each("", "\n \n")).is_empty()
   expect entries_of("12 up\n") fails :unusable(_)
-  expect parse("a", "12 up\n13 down\n".bytes, :any_number).entries.size == 2
+  expect parse("a", "12 up\n13 down\n".bytes, :built_in(:any_number)).entries.size == 2
 }
 
 test "each line is found in the entry that it's part of" {
@@ -64,7 +68,7 @@ test "digits that are only part of a word, an address or a time begin no entry" 
     zone.format("%F", moment),
     zone.format("[%d/%b/%Y]", moment),
   ] {
-    log = parse("a", "{stamp}\n{line}\n{stamp}".bytes, form)
+    log = parse("a", "{stamp}\n{line}\n{stamp}".bytes, :built_in(form))
     expect log.entries.map(entry => entry.line) == [1, 3]
   }
 }
@@ -113,14 +117,14 @@ test "wherever a power cut ends a log, what's written afterward keeps its entrie
   for cut in stamp.size..=written.size {
     kept = written[..cut]
     gap = "\u{0}".repeat(2 + cut % 3 * 2000)
-    before = parse("a", kept.bytes, form).entries
-    after = parse("a", "{gap}{written}".bytes, form).entries.map(entry => Entry {
+    before = parse("a", kept.bytes, :built_in(form)).entries
+    after = parse("a", "{gap}{written}".bytes, :built_in(form)).entries.map(entry => Entry {
       ..entry,
       start: entry.start + cut,
       line: entry.line + kept.count("\n"),
     })
 
-    expect parse("a", "{kept}{gap}{written}".bytes, form).entries == before + after
+    expect parse("a", "{kept}{gap}{written}".bytes, :built_in(form)).entries == before + after
   }
 }
 
@@ -144,8 +148,7 @@ test "under a pattern, a file's top and its power cuts make the same entries" (
   mark = if has_mark { "\u{feff}" } else { "" }
   text = "{mark}{top.map(line => line.text).join("")}[1.0]{parts.map(part => part.text).join("")}"
   for pattern in ["[%u]", "%*[%u]", "%*%u%*"] {
-    expect parse("a", text.bytes, patterns: [patterns.parse(pattern)]).entries
-      == parse("a", text.bytes).entries
+    expect parse("a", text.bytes, by_pattern(pattern)).entries == parse("a", text.bytes).entries
   }
 }
 
@@ -222,12 +225,8 @@ test "whatever unseen bytes begin its lines, a log has the same stamps and notes
   }
 
   outcomes = [clean, littered].map(text => {
-    log = if has_pattern {
-      parse("a", text.bytes, patterns: [patterns.parse("%b %d %H:%M:%S")])
-    } else {
-      parse("a", text.bytes, form)
-    }
-
+    notation: Notation = if has_pattern { by_pattern("%b %d %H:%M:%S") } else { :built_in(form) }
+    log = parse("a", text.bytes, notation)
     (log.entries.map(entry => (entry.line, entry.stamp)), log.foreign_lines)
   })
 
@@ -238,7 +237,7 @@ test "whatever unseen bytes begin a file, its first stamp and the word after it 
   debris: List<Debris>,
 ) {
   log = parse("a", "{debris.map(part => part.text).join("")}Oct 25 01:30:00 BST".bytes)
-  expect log.capitals_after_stamp(log.entry_at(1)) == "BST".bytes
+  expect log.pass_name(log.entry_at(1)) == "BST".bytes
 }
 
 test "a line is noted once if built-in stamps follow its carriage returns, and stays whole" (
@@ -250,12 +249,7 @@ test "a line is noted once if built-in stamps follow its carriage returns, and s
   is_noted = pieces.any(piece => piece is some(:dated | :yearless | :kernel))
   stamp = if has_pattern { "t=5" } else { stamp_in(form) }
   text = "top{rest}\n{stamp} up{rest}\n\rat main{rest}\n {stamp_in(:kernel)}{rest}\r\n"
-  log = if has_pattern {
-    parse("a", text.bytes, patterns: [patterns.parse("t=%u")])
-  } else {
-    parse("a", text.bytes, form)
-  }
-
+  log = parse("a", text.bytes, if has_pattern { by_pattern("t=%u") } else { :built_in(form) })
   expect log.entries.map(entry => entry.line) == [1, 2]
   expect log.foreign_lines == if is_noted { [1, 2, 3, 4] } else { [4] }
 }
@@ -266,7 +260,7 @@ test "in mid-line, only a whole stamp right after the carriage return is noted" 
 }
 
 test "a serial console's digits that run on are noted, and its power cut ends a line" {
-  expect parse("a", "1 a\n\r250ms".bytes, :any_number).foreign_lines == [2]
+  expect parse("a", "1 a\n\r250ms".bytes, :built_in(:any_number)).foreign_lines == [2]
   expect entries_of("[1.0] a\u{0}\u{0}\r[2.0]") == ["1:[1.0] a", "1:\u{0}\u{0}\r[2.0]"]
   expect entries_of("[1.0] a\n\r\u{0}\u{0}[2.0]") == ["1:[1.0] a|\r", "2:\u{0}\u{0}[2.0]"]
 }
@@ -285,7 +279,7 @@ test "a serial console's bare counts begin entries, and can follow a reboot" wit
 
 test "digits that run on aren't noted after a NUL or a byte-order mark" {
   debris = each("\u{0}", "\u{feff}", "\r\u{0}", "\u{feff}\r")
-  expect parse("a", "1 a\n{debris}250ms".bytes, :any_number).foreign_lines.is_empty()
+  expect parse("a", "1 a\n{debris}250ms".bytes, :built_in(:any_number)).foreign_lines.is_empty()
 }
 
 // The note on a stamp that begins no entry
@@ -329,7 +323,7 @@ test "whatever leads up to a stamp, its line begins an entry or is noted" (
   ].map(pattern => zone.format(pattern, Moment.from_seconds(seconds)))
     + ["[ {seconds}.25] up", stamp_in(form)]
   for line in stamped {
-    log = parse("a", "{stamp_in(form)}\n{lead}{line}".bytes, form)
+    log = parse("a", "{stamp_in(form)}\n{lead}{line}".bytes, :built_in(form))
     is_entry = stamps.parse("{lead}{line}", form) is not none
     expect (log.entries.size, log.foreign_lines.size) == if is_entry { (2, 0) } else { (1, 1) }
   }
@@ -339,20 +333,22 @@ test "a line with no stamp after its indent or its color isn't noted" {
   form = each(BuiltInForm.all)
   line = each("", "at 2026-07-01 14:00", "2026-07-01", "Jul  1 14", "14:00:00", "0x7f", "250ms")
   lead = each("  ", "\u{1b}[31m")
-  expect parse("a", "{stamp_in(form)}\n{lead}{line}".bytes, form).foreign_lines.is_empty()
+  expect parse("a", "{stamp_in(form)}\n{lead}{line}".bytes, :built_in(form)).foreign_lines
+    .is_empty()
 }
 
 test "a bare count is noted only in a log of bare counts, and only a color code is skipped" {
   form = each(BuiltInForm.all)
   text = "{stamp_in(form)}\n  404 Not Found\n\u{1b}[2K[1.0]\n\u{1b}[1[1.0]"
-  expect parse("a", text.bytes, form).foreign_lines == if form == :any_number { [2] } else { [] }
+  expect parse("a", text.bytes, :built_in(form)).foreign_lines
+    == if form == :any_number { [2] } else { [] }
 }
 
 test "a line that fits no pattern is noted if it begins with a built-in stamp" (leads: List<Lead>) {
   lead = leads.map(part => part.text).join("")
   lines = ["2026-10-25 01:30:00", "Oct 25 01:30:00", "[ 5.25]", "2026-10-25 01:30", "404", "t=x"]
   text = "t=5{lines.map(line => "\n{lead}{line}").join("")}"
-  log = parse("a", text.bytes, patterns: [patterns.parse("t=%u")])
+  log = parse("a", text.bytes, by_pattern("t=%u"))
   expect log.entries.size == 1
   expect log.foreign_lines == [2, 3, 4, 5]
 }

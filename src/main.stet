@@ -9,7 +9,6 @@ import ./matches
 import ./refusals { Refusal }
 import ./report
 import ./sources { Source }
-import ./stamps { BuiltInForm }
 
 // Merges logs into one timeline, and brackets the entries whose order can't be known.
 // An EVENT is LOG:LINE, or a time such as 2026-10-25T01:30:00Z.
@@ -46,12 +45,7 @@ fn read_sources(options: Options) -> List<Source> {
   zones = sources.values_by_log("--zone", options.zones, names)
   years = sources.values_by_log("--year", options.years, names)
   slacks = sources.values_by_log("--slack", options.slacks, names)
-  uptime_logs = options.uptime_logs.map(name => sources.find_log(names, name))
-  patterns = sources.patterns_by_log(options.formats, names)
-  if uptime_logs.first_where(log => not patterns[log].is_empty()) is some(log) {
-    fail Refusal.unusable("{names[log]} can't have both --format and --uptime")
-  }
-
+  notations = sources.notations_by_log(options.formats, options.uptime_logs, names)
   var found = List<Source>(), seen = List<io.Stat>()
   for at, file in options.files {
     stat = io.stat(file.path()) else fail io.error(file.path(), :missing)
@@ -60,9 +54,8 @@ fn read_sources(options: Options) -> List<Source> {
     }
 
     seen.push(stat)
-    form: BuiltInForm? = if uptime_logs.has(at) { :any_number } else { none }
     bytes = io.reader(file.path()).read_all()
-    var source = Source { log: logs.parse(names[at], bytes, form, patterns[at]) }
+    var source = Source { log: logs.parse(names[at], bytes, notations[at]) }
     if zones[at] is some(text) { source.zone = sources.parse_zone(text) }
     if years[at] is some(text) { source.given_year = sources.parse_year(text) }
     if slacks[at] is some(text) { source.slack = sources.parse_tolerance(text) }

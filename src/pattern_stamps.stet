@@ -11,6 +11,8 @@ pub data Found { stamp: Stamp, zone_name: [u8]? }
 
 // Uses the first pattern that fits.
 pub fn read(given: [Pattern], line: [u8]) -> Found? {
+  from line
+
   text = stamps.without_debris(line)
   for pattern in given {
     fields = fitting.fit(pattern, text) else continue

@@ -3,6 +3,7 @@ import time
 import tzdata
 import zone { Zone }
 import ./logs { LogFile }
+import ./notations { Notation }
 import ./offsets
 import ./patterns { Pattern }
 import ./refusals { Refusal }
@@ -81,8 +82,26 @@ pub fn values_by_log(option: Str, uses_of_option: [Text], names: [Text]) -> List
   List.filled_by(names.size, log => values.get(log) else values.get(none))
 }
 
+// Takes each use of --format and of --uptime, and returns how each log's stamps are written.
+pub fn notations_by_log(formats: [Text], uptime_names: [Text], names: [Text]) -> List<Notation> {
+  uptime_logs = uptime_names.map(name => find_log(names, name))
+  var by_log: List<Notation> = patterns_by_log(formats, names).map(given => {
+    if given.is_empty() { :undetected } else { :patterns(given) }
+  })
+
+  for log in uptime_logs {
+    if by_log[log] is :patterns(_) {
+      fail Refusal.unusable("{names[log]} can't have both --format and --uptime")
+    }
+
+    by_log[log] = :built_in(:any_number)
+  }
+
+  by_log
+}
+
 // Takes each use of --format, and returns each log's patterns in the order given.
-pub fn patterns_by_log(uses_of_option: [Text], names: [Text]) -> List<List<Pattern>> {
+fn patterns_by_log(uses_of_option: [Text], names: [Text]) -> List<List<Pattern>> {
   var by_log = names.map(_ => List<Pattern>())
   for argument in uses_of_option {
     (name, some(text)) = argument.cut('=') else fail bad_format(argument, "it needs LOG= first")

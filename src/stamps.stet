@@ -53,12 +53,12 @@ pub fn detect(line: [u8]) -> BuiltInForm? {
 }
 
 // Says whether a line that has no stamp in its file's form might still be taken for an entry.
-pub fn resembles_stamp(line: [u8], form: BuiltInForm?) -> Bool {
+pub fn resembles_stamp(line: [u8], has_bare_counts: Bool) -> Bool {
   text = without_debris(line)
   var reader = Reader { rest: text }
   while reader.eat(" ") or reader.eat("\t") or reader.eat_color() {}
   if begins_with_minute(reader.rest) or parse(reader.rest, :kernel) is not none { return true }
-  if form != :any_number { return false }
+  if not has_bare_counts { return false }
 
   // Digits that run on, as in 250ms, count only if nothing but carriage returns is before them.
   debris = line[..line.size - text.size]
