@@ -40,33 +40,16 @@ pub fn parse(name: Str, take bytes: List<u8>, take given: Notation = :undetected
       or ((old bytes) is [0xef, 0xbb, 0xbf, ..] and (old bytes)[3..].trim().is_empty())
   }
 
-  var entries = List<Entry>(), foreign_lines = List<Size>(), zone_names = List<NameRun>()
-  var notation = given, start: Size = 0, line_count: Size = 0
+  var draft = Draft { notation: given }, start: Size = 0, line_count: Size = 0
   while start < bytes.size {
     line = first_line(bytes[start..])
     if start == 0 or bytes[start - 1] == '\n' { line_count += 1 }
-    found = notation.read(line)
-    stamp = found?.stamp
-    if stamp is not none and entries.size == 1 and is_blank(bytes[..start]) {
-      entries[0].stamp = stamp  // Blank lines at the top aren't an entry of their own.
-    } else if stamp is not none or entries.is_empty() {
-      entries.push(Entry { start, line: line_count, stamp })
-    } else if notation.resembles_stamp(line) {
-      foreign_lines.push(line_count)
-    }
-
-    if stamps.has_stamp_after_return(line) and foreign_lines.last() != line_count {
-      foreign_lines.push(line_count)
-    }
-
-    if found is not none {
-      keep_zone_name(edit zone_names, entries.size - 1, found?.zone_name)
-    }
-
+    draft.add_line(line, line_count, above: bytes[..start])
     start += line.size
     if bytes.get(start) == '\n' { start += 1 }
   }
 
+  Draft { notation, entries, foreign_lines, zone_names } = take draft
   if entries is [only] and only.stamp is none {
     if is_blank(bytes) {
       return LogFile { name, entries: [], line_count: 0, foreign_lines, notation, bytes: [] }
@@ -79,8 +62,41 @@ pub fn parse(name: Str, take bytes: List<u8>, take given: Notation = :undetected
   LogFile { name, entries, line_count, foreign_lines, notation, zone_names, bytes }
 }
 
-fn keep_zone_name(edit runs: List<NameRun>, entry: Size, word: [u8]?) {
-  if last_word(runs) != word { runs.push(NameRun { first: entry, word }) }
+// What the lines so far have made of a log.
+type Draft {
+  notation: Notation,
+  entries: List<Entry> = [],
+  foreign_lines: List<Size> = [],
+  zone_names: List<NameRun> = [],
+}
+
+// `above` is all of the file before this line. Where NULs divide a line, each part comes by itself,
+// with the same `number`.
+fn Draft.add_line(edit self, line: [u8], number: Size, above: [u8]) {
+  found = @notation.read(line)
+  is_message = found is none and not @entries.is_empty()
+  if not is_message {
+    @add_entry(found?.stamp, number, above)
+    @keep_zone_name(found?.zone_name)
+  }
+
+  if (is_message and @notation.resembles_stamp(line))
+      or (stamps.has_stamp_after_return(line) and @foreign_lines.last() != number) {
+    @foreign_lines.push(number)
+  }
+}
+
+fn Draft.add_entry(edit self, stamp: Stamp?, line: Size, above: [u8]) {
+  if @entries.size == 1 and is_blank(above) {
+    @entries[0].stamp = stamp  // Blank lines at the top aren't an entry of their own.
+  } else {
+    @entries.push(Entry { start: above.size, line, stamp })
+  }
+}
+
+// Takes the word under %Z in the last entry's stamp.
+fn Draft.keep_zone_name(edit self, word: [u8]?) {
+  if last_word(@zone_names) != word { @zone_names.push(NameRun { first: @entries.size - 1, word }) }
 }
 
 fn last_word(runs: [NameRun]) -> [u8]? {
