@@ -1,8 +1,8 @@
 // Weighs the stamps, the order of lines and the matches, and returns each entry's range or says why
 // there is none.
 import ./boots
-import ./clocks
 import ./graph
+import ./log_readings
 import ./matches { Match }
 import ./refusals { Refusal }
 import ./sources { Source }
@@ -64,7 +64,7 @@ fn try_weigh(sources: [Source], known: [Match]) -> List<Timing>? {
 }
 
 fn solve_with_years(sources: [Source], known: [Match], first_years: [Int?]) -> List<Timing>? {
-  var readings = List.filled_by(sources.size, at => clocks.read_log(sources[at], first_years[at]))
+  var readings = List.filled_by(sources.size, at => log_readings.read(sources[at], first_years[at]))
   boot_starts = sources.map(boots.find)
   var ranges = try graph.find_ranges(sources, readings, boot_starts, known)
   List.filled_by(sources.size, at => Timing {

@@ -1,6 +1,7 @@
-// Works out the years of a log whose stamps have none.
+// Works out the years of a log whose stamps have none, and checks one that's written after a stamp.
 import time
 import ./clocks
+import ./refusals { Refusal }
 import ./sources { Source }
 import ./spans { Span }
 import ./units
@@ -81,4 +82,22 @@ fn years_to_try(source: Source, stamped: [Size], ranges: [Span], counts: [Int]) 
 fn fits(source: Source, entry: Size, year: Int, range: Span) -> Bool {
   readings = clocks.read_entry(source, entry, year) catch :contradiction(_) { return false }
   readings.earliest_from(range.earliest) is some(found) and found <= range.latest
+}
+
+// A number after a stamp with no year may be its year or may begin the message. So it supplies no
+// year, but nothing may overrule it.
+pub fn check_written_year(source: Source, first_year: Int) {
+  log = source.log
+  if not log.lacks_years() { return }
+
+  first = log.entries.find_where(entry => entry.stamp is some(:wall(_)))
+    else panic("a log that lacks years has a usable stamp")
+  written = log.year_after_stamp(first) else return
+  if written == first_year { return }
+
+  culprit = if source.given_year is none { "the matches put" } else { "--year puts" }
+  fail Refusal.contradiction(
+    "{log.place(first)} has {written} after its stamp, but {culprit} it in {first_year}. "
+      + "With --format, a pattern can read that number as the year, or leave it out"
+  )
 }

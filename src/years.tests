@@ -1,5 +1,6 @@
 import zone { Zone }
 import server/scenarios
+import ./log_readings
 import ./logs
 import ./main { merged, refused }
 import ./units
@@ -55,7 +56,7 @@ test "stamps that are off by no more than the slack are read in their true years
   (_, first) = written.first() else return
   text = written.map(((_, shown)) => zone.format("%b %e %TZ\n", shown)).join("")
   source = Source { log: logs.parse("a", text.bytes), slack: (slack_hours * 1h).micros() }
-  for at, readings in clocks.read_log(source, time.date(first).year) {
+  for at, readings in log_readings.read(source, time.date(first).year) {
     expect readings.first.earliest <= written[at].0.micros() <= readings.first.latest
   }
 }
