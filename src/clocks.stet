@@ -78,13 +78,3 @@ pub fn offset_of_reading(source: Source, earliest: Int) -> zone.Offset {
   rules = source.zone else panic("a local time is read only with a zone")
   rules.offset_at(Moment.epoch() + (earliest + source.slack) * 1us)
 }
-
-// Says whether a stamp's own offset or zone name puts it in the second pass of the hour that
-// `repeated` is in.
-pub fn names_second_pass(source: Source, stamp: Readings, repeated: Readings) -> Bool {
-  length = repeated.second.earliest - repeated.first.earliest
-  start = stamp.first.earliest
-  not stamp.is_repeated()
-    and (start - repeated.second.earliest).abs() < length
-    and offset_of_reading(source, start - length).seconds > offset_of_reading(source, start).seconds
-}

@@ -98,22 +98,38 @@ fn remark_on(source: Source, text: Str, applies_to_entry: fn(Size) -> Bool) -> R
 // entry that does so may be several lines up. Below a stamp that names the second pass, nothing is
 // inferred, so those entries are left out.
 fn find_falls(source: Source, readings: [Readings]) -> Set<Size> {
+  // `reached` is where the first pass of the highest stamp since the last fall begins.
   var falls = Set<Size>(), reached = -spans.horizon, searched: Size = 0
   for at, reading in readings {
-    if reading.first.latest < reached {
-      // The search stops at a stamp that names the pass, since that may serve later entries too.
-      while searched < at and not clocks.names_second_pass(source, readings[searched], reading) {
-        searched += 1
-      }
-
-      if searched == at { falls.add(at) }
-      reached = reading.first.earliest
+    if reading.first.latest >= reached {
+      reached = max(reached, reading.first.earliest)
+      continue
     }
 
-    reached = max(reached, reading.first.earliest)
+    // The search stops at a stamp that names the pass, since that may serve later entries too.
+    while searched < at and not names_second_pass(source, readings[searched], reading) {
+      searched += 1
+    }
+
+    if searched == at { falls.add(at) }
+
+    // The clocks have gone back, so measure from here. Otherwise each later stamp would be noted as
+    // another fall, until one passed the highest before the change.
+    reached = reading.first.earliest
   }
 
   falls
+}
+
+// Says whether a stamp's own offset or zone name puts it in the second pass of the hour that
+// `repeated` is in.
+fn names_second_pass(source: Source, stamp: Readings, repeated: Readings) -> Bool {
+  length = repeated.second.earliest - repeated.first.earliest
+  start = stamp.first.earliest
+  not stamp.is_repeated()
+    and (start - repeated.second.earliest).abs() < length
+    and clocks.offset_of_reading(source, start - length).seconds
+      > clocks.offset_of_reading(source, start).seconds
 }
 
 fn is_unsettled(readings: Readings, range: Span) -> Bool {
