@@ -14,7 +14,7 @@ pub data Ending {
 
 // `text` follows the seconds of a stamp whose hour is written as `hour`.
 pub fn read(text: [u8], hour: Int, has_year: Bool) -> Ending {
-  fraction = words.leading_fraction(text, ".,")
+  fraction = words.leading_fraction(text, words.point_or_comma)
   after_fraction = text[fraction.size..]
   marker = leading_marker(after_fraction, has_year)
   if marker is some(clear) and clear.is_clear {

@@ -7,8 +7,8 @@ import ./matches { Match }
 import ./refusals { Refusal }
 import ./sources { Source }
 import ./spans { Readings, Span }
-import ./years
 import ./units
+import ./years
 
 // What's known of one log. Both lists have an item for each entry.
 pub data Timing {

@@ -75,10 +75,10 @@ type Draft {
 fn Draft.add_line(edit self, line: [u8], number: Size, above: [u8]) {
   found = @notation.read(line)
   is_message = found is none and not @entries.is_empty()
-  if not is_message {
-    @add_entry(found?.stamp, number, above)
-    @keep_zone_name(found?.zone_name)
-  }
+  if not is_message { @add_entry(found?.stamp, number, above) }
+
+  // A built-in stamp has no such name, so the notation is tested only for speed.
+  if found is not none and @notation is :patterns(_) { @keep_zone_name(found?.zone_name) }
 
   if (is_message and @notation.resembles_stamp(line))
       or (stamps.has_stamp_after_return(line) and @foreign_lines.last() != number) {

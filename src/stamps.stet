@@ -11,15 +11,12 @@ pub data Ticks { micros: Int, unit: Int }
 
 // `fraction` is empty, or is a point or comma and digits. Those after the sixth are dropped.
 fn Ticks.of(seconds: Int, fraction: [u8]) -> Ticks {
-  var ticks = Ticks { micros: seconds * second, unit: second }
-  if fraction.is_empty() { return ticks }
+  if fraction.is_empty() { return Ticks { micros: seconds * second, unit: second } }
 
-  for digit in fraction[1..].first_items(6) {
-    ticks.unit /= 10
-    ticks.micros += Int(digit - '0') * ticks.unit
-  }
-
-  ticks
+  digits = fraction[1..].first_items(6)
+  count = digits.to_int() else panic("a fraction has only digits")
+  unit = [100_000, 10_000, 1000, 100, 10, 1][digits.size - 1]
+  Ticks { micros: seconds * second + count * unit, unit }
 }
 
 // Returns the least and the most that the true count may be, if it can be off by `slack`.
@@ -123,14 +120,21 @@ pub fn parse_instant(text: [u8]) -> Wall? {
 pub fn parse_seconds(text: [u8]) -> Ticks? {
   var reader = Reader { rest: text }
   seconds = try reader.digits().parse_digits_max(10, units.calendar_seconds)
-  reader.fraction(seconds, ".,")
+  reader.fraction(seconds, words.point_or_comma)
 }
 
-// Returns a line without the NULs, carriage returns and byte-order marks that it begins with.
+// Returns a line without the NULs, carriage returns and byte-order marks that it begins with. A
+// power cut often leaves a run of NULs before the next line that's written, and a serial console
+// may end its lines in LF and then CR.
 pub fn without_debris(line: [u8]) -> [u8] {
-  var reader = Reader { rest: line }
-  reader.skip_debris()
-  reader.rest
+  var rest = line
+  loop {
+    rest = match rest {
+      [0 | '\r', ..] => rest[1..]
+      [0xef, 0xbb, 0xbf, ..] => rest[byte_order_mark.size..]
+      else => return rest
+    }
+  }
 }
 
 pub const byte_order_mark: [u8; 3] = [0xef, 0xbb, 0xbf]
@@ -157,16 +161,10 @@ fn Reader.field(edit self, separator: [u8], size: Int) -> Int? {
 }
 
 // Reads any fraction of a second, after one of `points`.
-fn Reader.fraction(edit self, seconds: Int, points: [u8]) -> Ticks {
+fn Reader.fraction(edit self, seconds: Int, points: AsciiSet) -> Ticks {
   found = words.leading_fraction(@rest, points)
   @rest = @rest[found.size..]
   Ticks.of(seconds, found)
-}
-
-// A power cut often leaves a run of NULs before the next line that's written, and a serial console
-// may end its lines in LF and then CR.
-fn Reader.skip_debris(edit self) {
-  while @eat([0]) or @eat("\r") or @eat(byte_order_mark) {}
 }
 
 fn Reader.eat_color(edit self) -> Bool {
@@ -176,7 +174,7 @@ fn Reader.eat_color(edit self) -> Bool {
 }
 
 fn Reader.stamp(edit self, form: BuiltInForm) -> Stamp? {
-  @skip_debris()
+  @rest = without_debris(@rest)
   is_bracketed = @eat("[")
   match form {
     :dated => @time_on(try @full_date())

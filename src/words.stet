@@ -39,7 +39,7 @@ pub fn leading_capitals(text: [u8]) -> [u8]? {
 pub fn leading_digits(text: [u8]) -> [u8] { text[..text.skip(0, digit_set)] }
 
 // Returns one of `points` and the digits after it, or nothing if a text doesn't begin with those.
-pub fn leading_fraction(text: [u8], points: [u8]) -> [u8] {
+pub fn leading_fraction(text: [u8], points: AsciiSet) -> [u8] {
   from text
 
   is_fraction = text is [point, '0'..='9', ..] and points.has(point)
@@ -47,4 +47,5 @@ pub fn leading_fraction(text: [u8], points: [u8]) -> [u8] {
 }
 
 pub const digit_set = ascii_set("0123456789")
+pub const point_or_comma = ascii_set(".,")
 const capital_set = ascii_set_where(c => c is 'A'..='Z')
