@@ -1,6 +1,8 @@
 // Tests of repeated hours, and of stamps that no clock could have written. In London, 01:00 to
 // 02:00 came twice on 25 October 2026, from 00:00 and from 01:00 UTC, and was skipped on 29 March.
 // In New York it came twice on 1 November, from 05:00 and from 06:00 UTC.
+//
+// They cover the log_readings module too, and the note on a fall.
 import server/scenarios
 import ./main { merged, refused }
 

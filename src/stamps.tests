@@ -1,3 +1,5 @@
+// Tests of the built-in forms, including the parts that the endings, offsets and words modules
+// read.
 import unicode
 import zone
 import server/scenarios
