@@ -83,7 +83,7 @@ reboot missed.
   is right, and settles neither.
 
 ### Falls and boots
-- A stamp that runs backward outside a repeated hour is a contradiction.
+- A date and time that runs backward outside a repeated hour is a contradiction.
 - A fall is measured as written, from the highest stamp since the last reboot or change of the clocks. One
   of a second or less is refused if it would begin a boot or rule out a first pass, whatever the matches
   say. A stamp that gives its own offset or names its own pass isn't refused for that, but a fall from it
@@ -112,8 +112,8 @@ reboot missed.
 ### Output
 - Entries come by their earliest time, and then by their log's place on the command line. Those with
   no earliest time come first, and their logs may be in any order.
-- An open year or an undated boot gives ranges with `?`. So does a date outside the years 0 to 9999 in the
-  display zone, which means that a bound that's `?` in UTC may have a date in another zone.
+- An open year or an undated boot gives ranges with `?`. At the calendar's ends, a bound that's `?` in UTC
+  may have a date in another display zone.
 - `--display-zone` is checked before any log is read, and is refused if it's given twice, even with the
   same zone.
 - Messages keep their bytes, except that CR LF becomes LF, and ASCII control characters other than
