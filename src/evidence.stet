@@ -66,6 +66,9 @@ fn try_weigh(sources: [Source], known: [Match]) -> List<Timing>? {
 fn solve_with_years(sources: [Source], known: [Match], first_years: [Int?]) -> List<Timing>? {
   var readings = List.filled_by(sources.size, at => log_readings.read(sources[at], first_years[at]))
   boot_starts = sources.map(boots.find)
+
+  // The prover can find this for itself, but only after a long search.
+  prove every log in 0..sources.size { readings[log].size == sources[log].log.entries.size }
   var ranges = try graph.find_ranges(sources, readings, boot_starts, known)
   List.filled_by(sources.size, at => Timing {
     first_year: first_years[at],
